@@ -1,0 +1,14 @@
+# Notes
+
+## Open questions
+- **Should an item that rarely sells be forecast at zero?** If it sold nothing on the withheld days or in the season before them, repeating last season is perfect there. No model can do better, so by the spec the forecast is zero. Withholding more days makes this rarer.
+- **What does a negative figure mean?** It's taken as a day with more returns than sales, and is used as it stands. Only the forecast is held at zero.
+- **How little history is too little?** Fewer in-stock days than the withheld days and two full seasons.
+
+## Rules that must always hold
+1. I never get another model in place of "repeat last season" unless it did better on the withheld days.
+2. A day when my item was out of stock never counts as a day when nobody wanted it. Whatever figure I pass for that day changes nothing.
+3. No forecast is negative.
+4. A row with too little history is flagged, and its forecast, error and model stay as I passed them. A row with enough good history gets a forecast.
+5. The forecast, the error and the model's name in a row belong together, and come from that product's sales alone.
+6. A call that's refused writes nothing.
