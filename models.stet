@@ -1,0 +1,30 @@
+// The models that a row can be forecast by.
+
+import ./models/last_season
+
+pub type Model = last_season
+
+// Fits `model` to the history, which needs a known day, and returns the days that follow it.
+pub fn predict(model: Model, history: [F64?], season: Size, horizon: Size) -> List<F64> {
+  require season >= 1
+
+  claim result.size == horizon
+  claim every units in result { units >= 0.0 and units.is_finite() }
+
+  unbounded = match model {
+    :last_season => last_season.predict(history, season, horizon)
+  }
+
+  unbounded.map(at_least_zero)
+}
+
+// A falling trend or a run of returns can point below zero, where there's no demand.
+fn at_least_zero(units: F64) -> F64 {
+  claim result >= 0.0 and result.is_finite()
+
+  if not units.is_finite() {
+    panic("a model overflowed on sales that are within max_units")
+  }
+
+  if units > 0.0 { units } else { 0.0 }
+}
