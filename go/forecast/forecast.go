@@ -1,0 +1,149 @@
+// Package forecast forecasts every row of a sales matrix, by the smoothing model that best predicts
+// that row's withheld days.
+package forecast
+
+// #cgo LDFLAGS: ${SRCDIR}/lib/libforecast.a
+// #include <stdlib.h>
+// #include "lib/forecast.h"
+import "C"
+
+import (
+	_ "embed"
+	"errors"
+	"fmt"
+	"runtime"
+	"unsafe"
+)
+
+// Go's build cache doesn't look at an archive in LDFLAGS. Embedding it makes a new build count.
+//
+//go:embed lib/libforecast.a
+var _ string
+
+// Settings are all numbers of days.
+type Settings struct {
+	Days     int // The width of the sales matrix and the mask.
+	Season   int // How often the pattern of sales repeats, such as 7.
+	Withheld int // How many of a row's latest in-stock days the models are judged on, such as 28.
+	Horizon  int // The width of the forecast matrix.
+}
+
+// Model says how a row was forecast.
+type Model uint8
+
+const (
+	LastSeason Model = C.forecast_Model_last_season
+)
+
+// String returns the model's name, such as "last_season".
+func (m Model) String() string {
+	var name C.forecast_Str
+	if C.forecast_try_model_name(nil, C.forecast_Model(m), &name) != C.forecast_RETURNED {
+		return fmt.Sprintf("Model(%d)", uint8(m))
+	}
+	return C.GoStringN(name.data, C.int(name.size))
+}
+
+// Status says whether a row was written, and if not, why.
+type Status uint8
+
+const (
+	// TooLittleHistory means that the row has fewer than Withheld + 2*Season in-stock days.
+	TooLittleHistory Status = C.forecast_Status_too_little_history
+	// BadSales means that an in-stock day's figure is NaN, infinite or beyond ±1e100.
+	BadSales Status = C.forecast_Status_bad_sales
+	Written  Status = C.forecast_Status_written
+)
+
+func (s Status) String() string {
+	switch s {
+	case TooLittleHistory:
+		return "too_little_history"
+	case BadSales:
+		return "bad_sales"
+	case Written:
+		return "written"
+	}
+	return fmt.Sprintf("Status(%d)", uint8(s))
+}
+
+// Output is the caller's memory for the results. Read a row only if its status is Written, since
+// any other row keeps the forecast, error and model that it had.
+type Output struct {
+	Forecasts     []float64 // Horizon days for each row.
+	TypicalErrors []float64 // The root mean square error on the withheld days, in units a day.
+	Models        []Model
+	Statuses      []Status // Its length is the number of rows.
+}
+
+// NewOutput makes room for the results of that many rows.
+func NewOutput(rows, horizon int) Output {
+	return Output{
+		Forecasts:     make([]float64, rows*horizon),
+		TypicalErrors: make([]float64, rows),
+		Models:        make([]Model, rows),
+		Statuses:      make([]Status, rows),
+	}
+}
+
+var (
+	ErrBadSettings = errors.New("forecast: a setting is out of range")
+	ErrWrongSize   = errors.New("forecast: a slice's length doesn't match the rows and the settings")
+)
+
+// Run forecasts each row of sales into out. Sales and outOfStock hold one row after another, each
+// with its oldest day first. If Run returns an error, it has written nothing.
+//
+// Several goroutines may call Run at once, if they write to different outputs.
+func Run(settings Settings, sales []float64, outOfStock []bool, out Output) error {
+	// The reason that a call stopped is kept by its thread.
+	runtime.LockOSThread()
+	defer runtime.UnlockOSThread()
+
+	// The library keeps pointers to its heap, so that can't be in Go's memory.
+	heap := (*C.forecast_Heap)(C.calloc(1, C.sizeof_forecast_Heap))
+	if heap == nil {
+		return errors.New("forecast: out of memory")
+	}
+	defer C.free(unsafe.Pointer(heap))
+	defer C.forecast_free_heap(heap)
+
+	var result C.forecast_NothingOrRefusal
+	ending := C.forecast_try_run(
+		heap,
+		&C.forecast_Settings{
+			days:     C.int64_t(settings.Days),
+			season:   C.int64_t(settings.Season),
+			withheld: C.int64_t(settings.Withheld),
+			horizon:  C.int64_t(settings.Horizon),
+		},
+		C.forecast_F64Slice{data: first[C.double](sales), size: size(sales)},
+		C.forecast_BoolSlice{data: first[C.bool](outOfStock), size: size(outOfStock)},
+		C.forecast_MutableF64Slice{data: first[C.double](out.Forecasts), size: size(out.Forecasts)},
+		C.forecast_MutableF64Slice{data: first[C.double](out.TypicalErrors), size: size(out.TypicalErrors)},
+		C.forecast_MutableModelSlice{data: first[C.forecast_Model](out.Models), size: size(out.Models)},
+		C.forecast_MutableStatusSlice{data: first[C.forecast_Status](out.Statuses), size: size(out.Statuses)},
+		&result,
+	)
+	if ending != C.forecast_RETURNED {
+		return fmt.Errorf("forecast: stopped: %s", C.GoString(C.forecast_stopped()))
+	}
+	if result.kind == C.forecast_NothingOrRefusal_ok {
+		return nil
+	}
+	switch refusal := *(*C.forecast_Refusal)(unsafe.Pointer(&result.anon0)); refusal {
+	case C.forecast_Refusal_bad_settings:
+		return ErrBadSettings
+	case C.forecast_Refusal_wrong_size:
+		return ErrWrongSize
+	default:
+		return fmt.Errorf("forecast: unknown refusal %d", refusal)
+	}
+}
+
+// first returns the address of a slice's items, as the C type that has the same layout.
+func first[CType, T any](items []T) *CType {
+	return (*CType)(unsafe.Pointer(unsafe.SliceData(items)))
+}
+
+func size[T any](items []T) C.size_t { return C.size_t(len(items)) }

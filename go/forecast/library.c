@@ -1,0 +1,2 @@
+#include "lib/forecast_rt.c"
+#include "lib/forecast_try.c"
