@@ -1,8 +1,9 @@
 // The models that a row can be forecast by.
 
 import ./models/last_season
+import ./models/smoothing
 
-pub type Model = last_season
+pub type Model = last_season | level | trend | season | trend_season
 
 // Fits `model` to the history, which needs a known day, and returns the days that follow it.
 pub fn predict(model: Model, history: [F64?], season: Size, horizon: Size) -> List<F64> {
@@ -13,6 +14,10 @@ pub fn predict(model: Model, history: [F64?], season: Size, horizon: Size) -> Li
 
   unbounded = match model {
     :last_season => last_season.predict(history, season, horizon)
+    :level => smoothing.predict(smoothing.level, history, season, horizon)
+    :trend => smoothing.predict(smoothing.trend, history, season, horizon)
+    :season => smoothing.predict(smoothing.season, history, season, horizon)
+    :trend_season => smoothing.predict(smoothing.trend_season, history, season, horizon)
   }
 
   unbounded.map(at_least_zero)

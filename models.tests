@@ -1,0 +1,10 @@
+test "a falling trend stops at zero" {
+  predicted = predict(:trend, List.filled_by(50, day => some(F64(100 - 2 * day))), 7, 20)
+  expect predicted[5..] == [0.0; 15]
+}
+
+test "no model overflows on the largest figures" (signs: List<Bool?>, period: u8) {
+  history = signs.map(day => day.map(is_up => if is_up { 1e100 } else { -1e100 })) + [some(1e100)]
+  predicted = predict(each(Model.all), history, Int(period) + 1, 30)
+  expect predicted.all(units => 0.0 <= units < 1e105)
+}

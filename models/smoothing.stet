@@ -1,0 +1,137 @@
+// Exponential smoothing of a level, with an optional damped trend and an optional additive season.
+// A model is fitted by running 16 choices of weights side by side, one in each vector lane, and
+// keeping the one whose predictions of the next day had the least squared error.
+
+import ../demand
+
+const lanes = 16
+
+type Lanes = [F64; lanes]
+
+// Each weight is the share of a day's miss that goes into that part. Smaller weights come first,
+// so that a tie goes to the steadier fit.
+pub type Family { is_seasonal: Bool, level: Lanes, trend: Lanes, season: Lanes }
+
+pub const level = family(
+  [0.005, 0.01, 0.02, 0.03, 0.05, 0.07, 0.1, 0.13, 0.17, 0.22, 0.3, 0.4, 0.5, 0.6, 0.75, 0.9],
+  [0.0],
+  [0.0],
+)
+
+pub const trend = family([0.02, 0.05, 0.15, 0.4], [0.01, 0.03, 0.1, 0.2], [0.0])
+pub const season = family([0.01, 0.05, 0.15, 0.4], [0.0], [0.005, 0.03, 0.1, 0.3])
+pub const trend_season = family([0.02, 0.05, 0.15, 0.4], [0.02, 0.1], [0.01, 0.1])
+
+// Has a lane for each combination. A trend's weight is given as a share of the level's.
+fn family(levels: [F64], trend_shares: [F64], seasons: [F64]) -> Family {
+  require levels.size <= lanes, trend_shares.size <= lanes, seasons.size <= lanes
+  require levels.size * trend_shares.size * seasons.size == lanes
+
+  var made = Family {
+    is_seasonal: seasons.any(weight => weight > 0.0),
+    level: [0.0; lanes],
+    trend: [0.0; lanes],
+    season: [0.0; lanes],
+  }
+
+  for k in 0..lanes {
+    made.level[k] = levels[k / seasons.size / trend_shares.size]
+    made.trend[k] = made.level[k] * trend_shares[k / seasons.size % trend_shares.size]
+    made.season[k] = seasons[k % seasons.size]
+  }
+
+  made
+}
+
+// A trend fades by this much a day, so it never adds more than 49 days' growth, however long the
+// horizon or a stock-out is.
+const damping = 0.98
+
+// The level starts at the mean of this many known days.
+const opening_days = 28
+
+// Where each lane stands after the history. `offsets` has what each day of the season adds.
+type Fit { level: Lanes, trend: Lanes, offsets: List<Lanes>, squared_error: Lanes }
+
+pub fn predict(weights: Family, history: [F64?], season_days: Size, horizon: Size) -> List<F64> {
+  require season_days >= 1
+
+  claim result.size == horizon
+
+  offsets = if weights.is_seasonal { opening_offsets(history, season_days) } else { [0.0] }
+  fit = smooth(weights, history, opening_level(history, offsets), offsets)
+  best = fit.squared_error.find_min_by(error => error) else panic("there are 16 lanes")
+
+  var days = List<F64>(), base = fit.level[best], slope = fit.trend[best]
+  for ahead in 0..horizon {
+    slope *= damping
+    base += slope
+    days.push(base + fit.offsets[(history.size + ahead) % offsets.size][best])
+  }
+
+  days
+}
+
+// Returns how far each day of the season is above the mean, or 0 for one that's never known.
+fn opening_offsets(history: [F64?], season_days: Size) -> List<F64> {
+  require season_days >= 1
+
+  claim result.size == season_days
+
+  mean = demand.mean(history)
+  List.filled_by(season_days, phase => {
+    var total = 0.0, count = 0.0
+    for day in phase..history.size by season_days {
+      if history[day] is some(units) { (total, count) = (total + (units - mean), count + 1.0) }
+    }
+
+    if count == 0.0 { 0.0 } else { total / count }
+  })
+}
+
+fn opening_level(history: [F64?], offsets: [F64]) -> F64 {
+  require offsets.size >= 1
+
+  var total = 0.0, count = 0
+  for day, actual in history {
+    units = actual else continue
+    total += units - offsets[day % offsets.size]
+    count += 1
+    if count == opening_days { break }
+  }
+
+  total / F64(count)
+}
+
+// An unknown day teaches nothing, so the level just follows its trend across it.
+simd fn smooth(weights: Family, history: [F64?], first_level: F64, first_offsets: [F64]) -> Fit {
+  require first_offsets.size >= 1
+
+  claim result.offsets.size == first_offsets.size
+
+  var levels = [first_level; lanes], trends = [0.0; lanes], squared_error = [0.0; lanes]
+  var offsets = first_offsets.map(offset => [offset; lanes]), phase = 0
+  for day in history {
+    for k in 0..lanes {
+      trends[k] *= damping
+      levels[k] += trends[k]
+    }
+
+    if day is some(units) {
+      var today = offsets[phase]
+      for k in 0..lanes {
+        miss = units - today[k] - levels[k]
+        squared_error[k] += miss * miss
+        levels[k] += weights.level[k] * miss
+        trends[k] += weights.trend[k] * miss
+        today[k] += weights.season[k] * miss
+      }
+
+      offsets[phase] = today
+    }
+
+    phase = if phase + 1 == offsets.size { 0 } else { phase + 1 }
+  }
+
+  Fit { level: levels, trend: trends, offsets, squared_error }
+}

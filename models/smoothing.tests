@@ -1,0 +1,100 @@
+fn days(count: Size, units: fn(Int) -> F64) -> List<F64?> {
+  List.filled_by(count, day => some(units(day)))
+}
+
+fn are_near(actual: [F64], wanted: [F64], tolerance: F64) -> Bool {
+  actual.size == wanted.size
+    and every at in 0..actual.size { (actual[at] - wanted[at]).abs() <= tolerance }
+}
+
+test "steady sales are forecast as they are, across a stock-out" {
+  var history = days(60, _ => 12.0)
+  for day in 45..60 { history[day] = none }
+  expect predict(each(level, trend, season, trend_season), history, 7, 3) == [12.0; 3]
+}
+
+test "the level follows a step" {
+  expect are_near(
+    predict(level, days(60, day => if day < 40 { 5.0 } else { 50.0 }), 7, 2),
+    [50.0; 2],
+    0.01,
+  )
+}
+
+test "the trend carries growth on, and fades" {
+  predicted = predict(trend, days(100, day => F64(day)), 7, 2000)
+  expect are_near(predicted[..3], [100.0, 101.0, 102.0], 0.5)
+  expect 130.0 < predicted[1999] < 149.0
+}
+
+test "the season keeps its place when the history isn't whole seasons" {
+  var history = days(31, day => [10.0, 20.0, 60.0][day % 3])
+  history[29] = none
+  expect are_near(
+    predict(each(season, trend_season), history, 3, 4),
+    [20.0, 60.0, 10.0, 20.0],
+    1e-9,
+  )
+}
+
+// The textbook's recurrences, in their weighted-average form, for one choice of weights.
+// Returns the squared error and the forecast.
+fn plain_fit(
+  history: [F64?],
+  period: Size,
+  is_seasonal: Bool,
+  alpha: F64,
+  beta: F64,
+  gamma: F64,
+  horizon: Size,
+) -> (F64, List<F64>) {
+  var known = List<(Int, F64)>()
+  for day, actual in history {
+    if actual is some(units) { known.push((day, units)) }
+  }
+
+  mean = plain_mean(known.map(((_, units)) => units))
+  var s = List.filled_by(period, phase => {
+    same = known.filter(((day, _)) => day % period == phase).map(((_, units)) => units)
+    if is_seasonal and not same.is_empty() { plain_mean(same) - mean } else { 0.0 }
+  })
+
+  var l = plain_mean(known.first_items(28).map(((day, units)) => units - s[day % period]))
+  var b = 0.0, error = 0.0, forecast = List<F64>()
+  for day in 0..history.size + horizon {
+    base = l + 0.98 * b
+    expected = base + s[day % period]
+    y = if day < history.size { history[day] else expected } else { expected }
+    if day >= history.size { forecast.push(expected) }
+    error += (y - expected).powi(2)
+    next = alpha * (y - s[day % period]) + (1.0 - alpha) * base
+    b = beta * (next - l) + (1.0 - beta) * 0.98 * b
+    s[day % period] = gamma * (y - base) + (1.0 - gamma) * s[day % period]
+    l = next
+  }
+
+  (error, forecast)
+}
+
+fn plain_mean(xs: [F64]) -> F64 {
+  var total = 0.0
+  for x in xs { total += x }
+  total / F64(xs.size)
+}
+
+type Period = Int where 1 <= it <= 9
+
+test "the lanes agree with the best plain fit" (first: u8, rest: List<u8?>, period: Period) {
+  weights = each(level, trend, season, trend_season)
+  history = rest.map(day => day.map(units => F64(units))) + [some(F64(first))]
+  fits = List.filled_by(lanes, k => {
+    (alpha, beta) = (weights.level[k], weights.trend[k] / weights.level[k])
+    plain_fit(history, period, weights.is_seasonal, alpha, beta, weights.season[k], 10)
+  })
+
+  // The two forms round differently, so any of the fits that tie for best will do.
+  predicted = predict(weights, history, period, 10)
+  expect fits.any(((error, forecast)) => {
+    fits.all(((other, _)) => error <= other + 1e-6) and are_near(predicted, forecast, 1e-6)
+  })
+}
