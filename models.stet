@@ -1,9 +1,21 @@
 // The models that a row can be forecast by.
 
+import ./models/intermittent
 import ./models/last_season
 import ./models/smoothing
 
-pub type Model = last_season | level | trend | season | trend_season
+pub type Model = last_season | level | trend | season | trend_season | intermittent
+
+// Says whether to try the model against repeating last season. One that doesn't fit the case could
+// still win by chance, and its name would then mislead.
+pub fn is_challenger(model: Model, history: [F64?], season: Size) -> Bool {
+  match model {
+    :last_season => false
+    :level | :trend => true
+    :season | :trend_season => season > 1
+    :intermittent => intermittent.is_rare(history)
+  }
+}
 
 // Fits `model` to the history, which needs a known day, and returns the days that follow it.
 pub fn predict(model: Model, history: [F64?], season: Size, horizon: Size) -> List<F64> {
@@ -18,6 +30,7 @@ pub fn predict(model: Model, history: [F64?], season: Size, horizon: Size) -> Li
     :trend => smoothing.predict(smoothing.trend, history, season, horizon)
     :season => smoothing.predict(smoothing.season, history, season, horizon)
     :trend_season => smoothing.predict(smoothing.trend_season, history, season, horizon)
+    :intermittent => intermittent.predict(history, horizon)
   }
 
   unbounded.map(at_least_zero)

@@ -15,12 +15,25 @@ pub fn forecast(history: [F64?], plan: Plan) -> Outcome {
   if not has_enough_history(history, plan) { return :too_little_history }
   if not demand.is_usable(history) { return :bad_sales }
 
-  model = Model.last_season
-  :made(Forecast {
-    model,
-    typical_error: withheld_error(model, history, plan),
-    units: models.predict(model, history, plan.season, plan.horizon),
-  })
+  // The winner is fitted again with the withheld days, since they're the most recent.
+  (model, typical_error) = choose(history, plan)
+  units = models.predict(model, history, plan.season, plan.horizon)
+  :made(Forecast { model, typical_error, units })
+}
+
+// Returns the model with the least error on the withheld days, and that error. A tie goes to
+// repeating last season, and otherwise to the model that's listed first.
+fn choose(history: [F64?], plan: Plan) -> (Model, F64) {
+  require has_enough_history(history, plan)
+
+  var best = Model.last_season, least = withheld_error(:last_season, history, plan)
+  for model in Model.all {
+    if not models.is_challenger(model, history, plan.season) { continue }
+    error = withheld_error(model, history, plan)
+    if error < least { (best, least) = (model, error) }
+  }
+
+  (best, least)
 }
 
 // It takes two seasons to tell a seasonal pattern from chance.

@@ -1,3 +1,5 @@
+import random
+
 const pairs = Plan { season: 2, withheld: 2, horizon: 3 }
 
 fn made(history: [F64?], plan: Plan) -> Forecast {
@@ -22,4 +24,72 @@ test "the error is the root mean square of the misses on withheld in-stock days"
 
 test "a day of returns is forecast at zero" {
   expect made([5.0, -2.0, 5.0, -2.0, 5.0, -2.0], pairs).units == [5.0, 0.0, 5.0]
+}
+
+const weeks = Plan { season: 7, withheld: 28, horizon: 14 }
+const weekend = [0.0, 0.0, 0.0, 0.0, 10.0, 40.0, 30.0]
+
+// Returns 30 weeks of sales, each within 3 units of its expected value.
+fn noisy(expected: fn(Int) -> F64) -> List<F64?> {
+  var rng = random.new(1)
+  List.filled_by(210, day => some(expected(day) + 6.0 * rng.float() - 3.0))
+}
+
+test "each shape of sales gets the model that's made for it" {
+  expect made(noisy(day => 20.0 + F64(day)), weeks).model is :trend
+  expect made(noisy(day => 20.0 + F64(day) + weekend[day % 7]), weeks).model is :trend_season
+
+  // Without a trend the two seasonal models nearly tie, and the noise decides between them.
+  expect made(noisy(day => 20.0 + weekend[day % 7]), weeks).model is :season | :trend_season
+}
+
+test "a level wins where last season was a fluke" {
+  found = made([5.0, 5.0, 4.0, 6.0, 6.0, 4.0, 5.0, 5.0], pairs)
+  expect found.model is :level
+  expect found.typical_error < 0.01
+}
+
+test "an item that now sells in larger lots, and as rarely, gets the intermittent model" {
+  history = List.filled_by(210, day => {
+    some(if day % 4 != 0 { 0.0 } else if day < 100 { 2.0 } else { 20.0 })
+  })
+
+  found = made(history, weeks)
+  expect found.model is :intermittent
+  expect found.units.all(units => 4.5 < units < 5.5)
+}
+
+test "a tie goes to repeating last season" {
+  units = each(0.0, 7.0)
+  found = made(List.filled(60, some(units)), weeks)
+  expect found == Forecast { model: :last_season, typical_error: 0.0, units: [units; 14] }
+}
+
+test "the models are judged without seeing the withheld days, and the forecast then uses them" {
+  found = made(List.filled_by(70, day => some(if day < 42 { 10.0 } else { 30.0 })), weeks)
+  expect found == Forecast { model: :last_season, typical_error: 20.0, units: [30.0; 14] }
+}
+
+test "six weeks out of stock don't pull the forecast down" {
+  var history = noisy(_ => 20.0)
+  for day in 168..210 { history[day] = none }
+  expect made(history, weeks).units.all(units => 17.0 <= units <= 23.0)
+}
+
+type Few = Int where 1 <= it <= 3
+
+test "the winner is the best of the models" (days: List<i8?>, season: Few, withheld: Few) {
+  history = days.map(day => day.map(units => F64(units))) + List.filled(9, some(1.0))
+  plan = Plan { season, withheld, horizon: 4 }
+  found = made(history, plan)
+  baseline = withheld_error(:last_season, history, plan)
+  expect if found.model is :last_season {
+    found.typical_error == baseline
+  } else {
+    found.typical_error < baseline
+  }
+
+  expect found.typical_error <= withheld_error(each(Model.level, :trend), history, plan)
+  expect history.has(some(0.0)) or found.model is not :intermittent
+  expect season > 1 or found.model is not :season | :trend_season
 }

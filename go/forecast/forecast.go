@@ -32,7 +32,12 @@ type Settings struct {
 type Model uint8
 
 const (
-	LastSeason Model = C.forecast_Model_last_season
+	LastSeason   Model = C.forecast_Model_last_season
+	Level        Model = C.forecast_Model_level
+	Trend        Model = C.forecast_Model_trend
+	Season       Model = C.forecast_Model_season
+	TrendSeason  Model = C.forecast_Model_trend_season
+	Intermittent Model = C.forecast_Model_intermittent
 )
 
 // String returns the model's name, such as "last_season".

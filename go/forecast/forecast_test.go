@@ -77,8 +77,13 @@ func TestForecastsCannotOverwriteTheSales(t *testing.T) {
 
 func TestModelNames(t *testing.T) {
 	for model, want := range map[Model]string{
-		LastSeason: "last_season",
-		Model(99):  "Model(99)",
+		LastSeason:   "last_season",
+		Level:        "level",
+		Trend:        "trend",
+		Season:       "season",
+		TrendSeason:  "trend_season",
+		Intermittent: "intermittent",
+		Model(99):    "Model(99)",
 	} {
 		if got := model.String(); got != want {
 			t.Errorf("got %q, want %q", got, want)
