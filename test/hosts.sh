@@ -6,3 +6,4 @@ stet build forecast.stet --lib c -o go/forecast/lib
 cd go
 go vet ./...
 go test -count=1 ./...
+go run ./planner

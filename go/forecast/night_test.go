@@ -1,0 +1,131 @@
+package forecast
+
+import (
+	"math"
+	"reflect"
+	"slices"
+	"sync"
+	"testing"
+
+	"stock/sample"
+)
+
+var nightly = Settings{Days: 730, Season: 7, Withheld: 28, Horizon: 28}
+
+func run(t *testing.T, settings Settings, sales []float64, outOfStock []bool) Output {
+	out := markedOutput(len(sales)/settings.Days, settings.Horizon)
+	if err := Run(settings, sales, outOfStock, out); err != nil {
+		t.Error(err)
+	}
+	return out
+}
+
+func rowOf[T any](matrix []T, row, width int) []T { return matrix[row*width:][:width] }
+
+// repeated returns what sold on the same weekday, when it was last in stock before the day `end`.
+func repeated(sales []float64, outOfStock []bool, end, day int) float64 {
+	for day >= end || outOfStock[day] {
+		day -= 7
+	}
+	return sales[day]
+}
+
+// baselineError works out from the README's words how repeating last week does on the withheld days.
+func baselineError(sales []float64, outOfStock []bool) float64 {
+	var inStock []int
+	for day, isOut := range outOfStock {
+		if !isOut {
+			inStock = append(inStock, day)
+		}
+	}
+	withheld, squares := inStock[len(inStock)-nightly.Withheld:], 0.0
+	for _, day := range withheld {
+		miss := sales[day] - repeated(sales, outOfStock, withheld[0], day)
+		squares += miss * miss
+	}
+	return math.Sqrt(squares / float64(len(withheld)))
+}
+
+func TestAFullNight(t *testing.T) {
+	const products = 50_000
+	shop := sample.New(products, nightly.Days, nightly.Horizon)
+	out := run(t, nightly, shop.Sales, shop.OutOfStock)
+
+	wins := map[Model]int{}
+	var squares, baselineSquares float64
+	for row := range products {
+		sales, outOfStock := rowOf(shop.Sales, row, nightly.Days), rowOf(shop.OutOfStock, row, nightly.Days)
+		forecast, typical := rowOf(out.Forecasts, row, nightly.Horizon), out.TypicalErrors[row]
+		if row%100 == 99 {
+			if out.Statuses[row] != TooLittleHistory || slices.Max(forecast) != -1 || typical != -1 {
+				t.Fatalf("new product %d: %v, %v, %v", row, out.Statuses[row], forecast, typical)
+			}
+			continue
+		}
+		if out.Statuses[row] != Written || !(slices.Min(forecast) >= 0) {
+			t.Fatalf("product %d: %v, %v", row, out.Statuses[row], forecast)
+		}
+
+		model, baseline := out.Models[row], baselineError(sales, outOfStock)
+		if model == LastSeason && typical != baseline || model != LastSeason && !(typical < baseline) {
+			t.Fatalf("product %d: %v has an error of %v, and last season %v", row, model, typical, baseline)
+		}
+		wins[model]++
+
+		for ahead, wanted := range rowOf(shop.Future, row, nightly.Horizon) {
+			squares += math.Pow(wanted-forecast[ahead], 2)
+			baselineSquares += math.Pow(wanted-repeated(sales, outOfStock, nightly.Days, nightly.Days+ahead), 2)
+		}
+	}
+
+	// Repeating a noisy week doubles the noise's variance, so the best possible ratio is about 0.71.
+	ratio := math.Sqrt(squares / baselineSquares)
+	t.Logf("wins: %v, future error against repeating last week: %.3f", wins, ratio)
+	if ratio > 0.78 {
+		t.Errorf("the error on the future is %.3f of repeating last week's", ratio)
+	}
+	if len(wins) != 6 {
+		t.Errorf("some model never won: %v", wins)
+	}
+}
+
+func TestOutOfStockFiguresChangeNothing(t *testing.T) {
+	shop := sample.New(300, nightly.Days, 0)
+	want := run(t, nightly, shop.Sales, shop.OutOfStock)
+	for _, figure := range []float64{1e6, math.NaN()} {
+		for at, isOut := range shop.OutOfStock {
+			if isOut {
+				shop.Sales[at] = figure
+			}
+		}
+		if !reflect.DeepEqual(run(t, nightly, shop.Sales, shop.OutOfStock), want) {
+			t.Errorf("%v on out-of-stock days changed the output", figure)
+		}
+	}
+}
+
+func TestCallsAtTheSameTimeAgreeWithOneCall(t *testing.T) {
+	const callers, rows = 8, 200
+	shop := sample.New(callers*rows, nightly.Days, 0)
+	out := markedOutput(callers*rows, nightly.Horizon)
+	var group sync.WaitGroup
+	for part := range callers {
+		group.Add(1)
+		go func() {
+			defer group.Done()
+			err := Run(nightly, rowOf(shop.Sales, part, rows*nightly.Days), rowOf(shop.OutOfStock, part, rows*nightly.Days), Output{
+				Forecasts:     rowOf(out.Forecasts, part, rows*nightly.Horizon),
+				TypicalErrors: rowOf(out.TypicalErrors, part, rows),
+				Models:        rowOf(out.Models, part, rows),
+				Statuses:      rowOf(out.Statuses, part, rows),
+			})
+			if err != nil {
+				t.Error(err)
+			}
+		}()
+	}
+	group.Wait()
+	if !reflect.DeepEqual(out, run(t, nightly, shop.Sales, shop.OutOfStock)) {
+		t.Error("the parts differ from the whole")
+	}
+}
