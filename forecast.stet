@@ -1,5 +1,6 @@
 // Forecasts every row of a sales matrix. This is what Go calls.
 
+import parallel
 import ./demand
 import ./models { Model }
 import ./row { Days, Outcome, Plan }
@@ -40,7 +41,7 @@ export fn run(
   if typical_errors.size != rows or chosen.size != rows { fail :wrong_size }
 
   // Every row is worked out before any is written, so a call that's stopped writes nothing.
-  outcomes = List.filled_by(rows, at => forecast_row(sales, out_of_stock, at, days, plan))
+  outcomes = parallel.filled_by(rows, at => forecast_row(sales, out_of_stock, at, days, plan))
   for at, outcome in outcomes {
     statuses[at] = status_of(outcome)
     if outcome is :made(made) {

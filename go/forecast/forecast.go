@@ -99,7 +99,8 @@ var (
 // Run forecasts each row of sales into out. Sales and outOfStock hold one row after another, each
 // with its oldest day first. If Run returns an error, it has written nothing.
 //
-// Several goroutines may call Run at once, if they write to different outputs.
+// Run shares the rows among the cores. Several goroutines may call it at once, if they write to
+// different outputs.
 func Run(settings Settings, sales []float64, outOfStock []bool, out Output) error {
 	// The reason that a call stopped is kept by its thread.
 	runtime.LockOSThread()
