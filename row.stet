@@ -12,6 +12,35 @@ pub data Forecast { model: Model, typical_error: F64, units: List<F64> }
 pub type Outcome = too_little_history | bad_sales | made(Forecast)
 
 pub fn forecast(history: [F64?], plan: Plan) -> Outcome {
+  spec is_short = history.count(day => day is not none) < plan.withheld + 2 * plan.season
+  spec has_bad_figure = any day in history { day is some(sold) and not (sold.abs() <= 1e100) }
+
+  claim (result is :too_little_history) == is_short
+  claim (result is :bad_sales) == (not is_short and has_bad_figure)
+  claim if result is :made(made) {
+    made.units.size == plan.horizon
+      and every units in made.units { units >= 0.0 and units.is_finite() }
+  }
+
+  // The forecast and the error are those of the model that's named.
+  claim if result is :made(made) {
+    identical(made.units, models.predict(made.model, history, plan.season, plan.horizon))
+      and identical(made.typical_error, withheld_error(made.model, history, plan))
+  }
+
+  // Last season is only set aside for a model that did better, and no model did better still.
+  claim if result is :made(made) and made.model != :last_season {
+    made.typical_error < withheld_error(:last_season, history, plan)
+  }
+
+  claim if result is :made(made) {
+    every model: Model {
+      if models.is_challenger(model, history, plan.season) {
+        not (withheld_error(model, history, plan) < made.typical_error)
+      }
+    }
+  }
+
   if not has_enough_history(history, plan) { return :too_little_history }
   if not demand.is_usable(history) { return :bad_sales }
 
