@@ -1,5 +1,7 @@
 // Forecasts every row of a sales matrix. This is what Go calls.
 
+must only panic explicitly
+
 import parallel
 import ./demand
 import ./models { Model }
@@ -33,6 +35,60 @@ export fn run(
   edit chosen: [Model],
   edit statuses: [Status],
 ) fails Refusal {
+  spec has_good_settings = 0 <= settings.days <= 1 << 56
+    and 1 <= settings.season <= 1 << 56
+    and 1 <= settings.withheld <= 1 << 56
+    and 1 <= settings.horizon <= 1 << 56
+  spec has_good_sizes = sales.size == statuses.size * settings.days
+    and out_of_stock.size == sales.size
+    and forecasts.size == statuses.size * settings.horizon
+    and typical_errors.size == statuses.size
+    and chosen.size == statuses.size
+
+  claim succeeds == (has_good_settings and has_good_sizes)
+  claim if fails {
+    identical(forecasts, old forecasts)
+      and identical(typical_errors, old typical_errors)
+      and chosen == old chosen
+      and statuses == old statuses
+  }
+
+  // What the planner relies on, in terms of its own slices.
+  claim if succeeds {
+    every at in 0..statuses.size {
+      in_stock = row_of(out_of_stock, at, settings.days).count(is_out => not is_out)
+      (statuses[at] is :too_little_history) == (in_stock < settings.withheld + 2 * settings.season)
+    }
+  }
+
+  claim if succeeds {
+    every at in 0..statuses.size {
+      if statuses[at] is :written {
+        every units in row_of(forecasts, at, settings.horizon) {
+          units >= 0.0 and units.is_finite()
+        }
+      }
+    }
+  }
+
+  // Each row's outcome goes into that row's places, and a flagged row's are left alone.
+  claim if succeeds and plan_of(settings) is some(plan) {
+    every at in 0..statuses.size {
+      outcome = forecast_row(sales, out_of_stock, at, settings.days, plan)
+      units = row_of(forecasts, at, plan.horizon)
+      statuses[at] == status_of(outcome)
+        and if outcome is :made(made) {
+          identical(units, made.units)
+            and identical(typical_errors[at], made.typical_error)
+            and chosen[at] == made.model
+        } else {
+          identical(units, row_of(old forecasts, at, plan.horizon))
+            and identical(typical_errors[at], (old typical_errors)[at])
+            and chosen[at] == (old chosen)[at]
+        }
+    }
+  }
+
   rows = statuses.size
   days = Size.of(settings.days) else fail :bad_settings
   plan = plan_of(settings) else fail :bad_settings
@@ -65,11 +121,39 @@ fn plan_of(settings: Settings) -> Plan? {
 fn is_matrix(size: Size, rows: Size, width: Size) -> Bool { rows.checked_mul(width) == size }
 
 fn forecast_row(sales: [F64], out_of_stock: [Bool], at: Size, days: Size, plan: Plan) -> Outcome {
+  require out_of_stock.size == sales.size, (at + 1) * days <= sales.size
+
   (start, end) = (at * days, (at + 1) * days)
   row.forecast(demand.from_sales(sales[start..end], out_of_stock[start..end]), plan)
 }
 
+// Two matrices get the same outcome for a row if they agree on its in-stock days, whatever they
+// hold for its other days and in other rows.
+pub proof fn only_in_stock_days_count(
+  a: [F64],
+  b: [F64],
+  out_of_stock: [Bool],
+  at: Size,
+  days: Size,
+  plan: Plan,
+) {
+  require a.size == out_of_stock.size, b.size == out_of_stock.size, (at + 1) * days <= a.size
+  require every day in at * days..(at + 1) * days { out_of_stock[day] or identical(a[day], b[day]) }
+
+  claim identical(
+    forecast_row(a, out_of_stock, at, days, plan),
+    forecast_row(b, out_of_stock, at, days, plan),
+  )
+}
+
+spec fn row_of<T: Exact>(matrix: [T], at: Int, width: Int) -> [T] {
+  matrix[at * width..(at + 1) * width]
+}
+
 fn status_of(outcome: Outcome) -> Status {
+  claim (result is :written) == (outcome is :made(_))
+  claim (result is :bad_sales) == (outcome is :bad_sales)
+
   match outcome {
     :too_little_history => :too_little_history
     :bad_sales => :bad_sales
