@@ -2,13 +2,13 @@
 // of a sale and the size of a sale apart, and forecasts their product. Unlike in Croston's method,
 // the forecast fades when an item stops selling. It's fitted in lanes, as in smoothing.stet.
 
-import arrays
 import ../demand
 
 const lanes = 16
 
-const chance_weights: [F64; lanes] = arrays.filled_by(k => [0.005, 0.02, 0.05, 0.15][k / 4])
-const size_weights: [F64; lanes] = arrays.filled_by(k => [0.02, 0.05, 0.15, 0.3][k % 4])
+// There's a lane for each pair of these.
+const chance_weights = [0.005, 0.02, 0.05, 0.15]
+const size_weights = [0.02, 0.05, 0.15, 0.3]
 
 // Says whether at least a quarter of the known days had no sale. That's about where Syntetos and
 // Boylan draw the line, at 1.32 days between sales.
@@ -36,8 +36,8 @@ simd fn best_rate(history: [F64?], first_chance: F64, first_size: F64) -> F64 {
     for k in 0..lanes {
       miss = units - chances[k] * sizes[k]
       squared_error[k] += miss * miss
-      chances[k] += chance_weights[k] * (sold - chances[k])
-      sizes[k] += sold * size_weights[k] * (units - sizes[k])
+      chances[k] += chance_weights[k / 4] * (sold - chances[k])
+      sizes[k] += sold * size_weights[k % 4] * (units - sizes[k])
     }
   }
 
