@@ -2,6 +2,7 @@ package forecast
 
 import (
 	"math"
+	"math/rand"
 	"reflect"
 	"slices"
 	"sync"
@@ -127,5 +128,20 @@ func TestCallsAtTheSameTimeAgreeWithOneCall(t *testing.T) {
 	group.Wait()
 	if !reflect.DeepEqual(out, run(t, nightly, shop.Sales, shop.OutOfStock)) {
 		t.Error("the parts differ from the whole")
+	}
+}
+
+// The larger weights can be unstable with a long season, so this gives them time to blow up.
+func TestUnstableWeightsAreNeverUsed(t *testing.T) {
+	const days = 2_000_000
+	rng, sales := rand.New(rand.NewSource(1)), make([]float64, days)
+	for day := range sales {
+		sales[day] = 1e100 * rng.Float64()
+	}
+	for _, season := range []int{7, 24, 30, 52, 91, 364} {
+		out := run(t, Settings{Days: days, Season: season, Withheld: 28, Horizon: 28}, sales, make([]bool, days))
+		if out.Statuses[0] != Written || !(slices.Max(out.Forecasts) <= 1e100) {
+			t.Errorf("season %d: %v", season, out)
+		}
 	}
 }
