@@ -12,3 +12,12 @@
 4. A row with too little history is flagged, and its forecast, error and model stay as I passed them. A row with enough good history gets a forecast.
 5. The forecast, the error and the model's name in a row belong together, and come from that product's sales alone.
 6. A call that's refused writes nothing.
+
+## Other rules
+- If a day of the season was never in stock, `last_season` gives it the mean of the in-stock days, and the seasonal models give it the level.
+- With a season of one day, the two seasonal models aren't tried.
+- A trend carries on through a stock-out, and goes on fading. So an item that was declining when it ran out is forecast lower than it last sold, by at most 49 days of that decline.
+- The forecast begins on the day after the matrix's last, even if the item is out of stock then. It's of demand, supposing that there's stock.
+- The models are judged on their forecasts after those are held at zero.
+- The typical error comes from the same days that chose the winner, so it tends to be a little low.
+- `Days` can be 0, and the other settings have to be at least 1. None can be over 2^56.
