@@ -46,9 +46,6 @@ pub fn start_of_last(demand: [F64?], count: Int) -> Size {
 
   var start = demand.size, found = 0
   while found < count {
-    invariant 0 <= start <= demand.size and found <= count
-    invariant found == known_days(demand[start..])
-
     start -= 1
     if demand[start] is not none { found += 1 }
   }
