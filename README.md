@@ -73,7 +73,7 @@ The row's last `Withheld` in-stock days are set aside. Each model is fitted to t
 
 ## What's proved
 These hold for every call of the library that returns.
-- A model is chosen over repeating last season only if its error on the withheld days is strictly less, and no other model that was tried has a lesser one. The arithmetic of that error is only tested.
+- A model is chosen over repeating last season only if its error on the withheld days is strictly less, and no other model that was tried has a lesser one. Working out that error, with the withheld days kept from the model, is only tested.
 - The figures on out-of-stock days change nothing, and neither do other rows' figures. The models get such a day as unknown, and not as zero. That each model then skips it is only tested.
 - No forecast that's written is negative.
 - A row is flagged exactly when the table of statuses says, and then keeps its forecast, error and model. Every other row gets the forecast and the error of the model that it names.

@@ -63,6 +63,15 @@ export fn run(
 
   claim if succeeds {
     every at in 0..statuses.size {
+      figures = row_of(sales, at, settings.days)
+      is_out = row_of(out_of_stock, at, settings.days)
+      is_usable = every day in 0..settings.days { is_out[day] or figures[day].abs() <= 1e100 }
+      statuses[at] is :too_little_history or (statuses[at] is :written) == is_usable
+    }
+  }
+
+  claim if succeeds {
+    every at in 0..statuses.size {
       if statuses[at] is :written {
         every units in row_of(forecasts, at, settings.horizon) {
           units >= 0.0 and units.is_finite()
