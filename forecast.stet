@@ -80,12 +80,16 @@ export fn run(
     }
   }
 
-  // Each row's outcome goes into that row's places, and a flagged row's are left alone.
-  claim if succeeds and plan_of(settings) is some(plan) {
+  // Each row is forecast from its own sales by the caller's settings. Its outcome goes into that
+  // row's places, and a flagged row's are left alone.
+  claim if succeeds {
+    plan = Plan { season: settings.season, withheld: settings.withheld, horizon: settings.horizon }
     every at in 0..statuses.size {
-      outcome = forecast_row(sales, out_of_stock, at, settings.days, plan)
+      figures = row_of(sales, at, settings.days)
+      is_out = row_of(out_of_stock, at, settings.days)
+      outcome = row.forecast(demand.from_sales(figures, is_out), plan)
       units = row_of(forecasts, at, plan.horizon)
-      statuses[at] == status_of(outcome)
+      (statuses[at] is :written) == (outcome is :made(_))
         and if outcome is :made(made) {
           identical(units, made.units)
             and identical(typical_errors[at], made.typical_error)
@@ -150,8 +154,8 @@ pub proof fn only_in_stock_days_count(
   require every day in at * days..(at + 1) * days { out_of_stock[day] or identical(a[day], b[day]) }
 
   claim identical(
-    forecast_row(a, out_of_stock, at, days, plan),
-    forecast_row(b, out_of_stock, at, days, plan),
+    row.forecast(demand.from_sales(row_of(a, at, days), row_of(out_of_stock, at, days)), plan),
+    row.forecast(demand.from_sales(row_of(b, at, days), row_of(out_of_stock, at, days)), plan),
   )
 }
 

@@ -33,6 +33,15 @@ test "flagged rows are left unwritten between the rows that are forecast" {
   expect output.errors == [0.0, blank, blank, 0.0]
 }
 
+test "each setting is used for its own purpose" {
+  // The first four days predict 10, 20, 10, 20, which miss only the first withheld day, by 6.
+  sales = [0.0, 0.0, 10.0, 20.0, 16.0, 20.0, 10.0, 20.0]
+  var output = blank_output(1)
+  output.run(Settings { days: 8, season: 2, withheld: 4, horizon: 3 }, sales, [false; 8])
+  expect output.forecasts == [10.0, 20.0, 10.0]
+  expect output.errors == [3.0]
+}
+
 test "no rows, or rows without days, aren't a mistake" {
   var output = blank_output(each(0, 2))
   output.run(Settings { ..settings, days: 0 }, [], [])
