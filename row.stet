@@ -35,8 +35,17 @@ pub fn forecast(history: [F64?], plan: Plan) -> Outcome {
 
   claim if result is :made(made) {
     every model: Model {
-      if models.is_challenger(model, history, plan.season) {
+      if is_tried(model, history, plan.season) {
         not (withheld_error(model, history, plan) < made.typical_error)
+      }
+    }
+  }
+
+  // A model that doesn't fit the case is never named, and a tie goes to the one listed first.
+  claim if result is :made(made) {
+    is_tried(made.model, history, plan.season) and every model: Model {
+      if is_tried(model, history, plan.season) and Int(model) < Int(made.model) {
+        withheld_error(model, history, plan) != made.typical_error
       }
     }
   }
@@ -48,6 +57,18 @@ pub fn forecast(history: [F64?], plan: Plan) -> Outcome {
   (model, typical_error) = choose(history, plan)
   units = models.predict(model, history, plan.season, plan.horizon)
   :made(Forecast { model, typical_error, units })
+}
+
+// The models that a row is owed a try of, stated apart from `models.is_challenger`.
+spec fn is_tried(model: Model, history: [F64?], season: Int) -> Bool {
+  match model {
+    :last_season | :level | :trend => true
+    :season | :trend_season => season >= 2
+    :intermittent => {
+      without_a_sale = history.count(day => day is some(units) and units == 0.0)
+      4 * without_a_sale >= history.count(day => day is not none)
+    }
+  }
 }
 
 // Returns the model with the least error on the withheld days, and that error. A tie goes to
