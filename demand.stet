@@ -27,10 +27,31 @@ pub fn is_usable(demand: [F64?]) -> Bool {
 
 pub fn known_days(demand: [F64?]) -> Int { demand.count(day => day is not none) }
 
+// The figures of the known days, in order. An unknown day leaves no trace here, so what's stated in
+// terms of these can't count it as zero or as anything else.
+pub spec fn known(demand: [F64?]) -> [F64] {
+  claim result.size == demand.count(day => day is not none)
+
+  last = demand.last() else return []
+  before = known(demand[..demand.size - 1])
+  if last is some(units) { before + [units] } else { before }
+}
+
+pub spec fn total_of(figures: [F64]) -> F64 {
+  last = figures.last() else return 0.0
+  total_of(figures[..figures.size - 1]) + last
+}
+
+pub spec fn mean_of(figures: [F64]) -> F64 { total_of(figures) / F64(figures.size) }
+
 // Returns the mean of the known days, of which there has to be one.
 pub fn mean(demand: [F64?]) -> F64 {
+  claim identical(result, mean_of(known(demand)))
+
   var total = 0.0
-  for day in demand {
+  for at, day in demand {
+    invariant identical(total, total_of(known(demand[..at])))
+
     if day is some(units) { total += units }
   }
 
