@@ -2,7 +2,7 @@
 // A model is fitted by running 16 choices of weights side by side, one in each vector lane, and
 // keeping the one whose predictions of the next day had the least squared error.
 
-import ../demand
+import ../demand { known, mean_of, total_of }
 
 const lanes = 16
 
@@ -77,23 +77,94 @@ fn opening_offsets(history: [F64?], season_days: Size) -> List<F64> {
   require season_days >= 1
 
   claim result.size == season_days
+  claim identical(result, offsets_of(history, season_days))
 
   mean = demand.mean(history)
-  List.filled_by(season_days, phase => {
-    var total = 0.0, count = 0.0
-    for day in phase..history.size by season_days {
-      if history[day] is some(units) { (total, count) = (total + (units - mean), count + 1.0) }
-    }
+  List.filled_by(season_days, phase => opening_offset(history, season_days, phase, mean))
+}
 
-    if count == 0.0 { 0.0 } else { total / count }
-  })
+fn opening_offset(history: [F64?], season_days: Size, phase: Size, mean: F64) -> F64 {
+  require phase < season_days
+
+  claim identical(result, offset_of(history, season_days, phase, mean))
+
+  var total = 0.0, count = 0, day: Int = phase
+  proof other_days_add_nothing(history, season_days, phase, mean, 0, min(phase, history.size))
+  while day < history.size {
+    invariant day % season_days == phase
+    invariant count == excesses_on(history[..min(day, history.size)], season_days, phase, mean).size
+    invariant identical(
+      total,
+      total_of(excesses_on(history[..min(day, history.size)], season_days, phase, mean)),
+    )
+
+    if history[day] is some(units) { (total, count) = (total + (units - mean), count + 1) }
+    spec next = min(day + season_days, history.size)
+    proof other_days_add_nothing(history, season_days, phase, mean, day + 1, next)
+    day += season_days
+  }
+
+  if count == 0 { 0.0 } else { total / F64(count) }
+}
+
+spec fn offsets_of(history: [F64?], season_days: Int) -> [F64] {
+  require season_days >= 1, history.size <= 1 << 56
+
+  range_list(0, season_days)
+    .map(phase => offset_of(history, season_days, phase, mean_of(known(history))))
+}
+
+spec fn offset_of(history: [F64?], season_days: Int, phase: Int, mean: F64) -> F64 {
+  require season_days >= 1, history.size <= 1 << 56
+
+  excesses = excesses_on(history, season_days, phase, mean)
+  if excesses.is_empty() { 0.0 } else { mean_of(excesses) }
+}
+
+// How far above the mean each known day was, of those that fall on this day of the season.
+spec fn excesses_on(history: [F64?], season_days: Int, phase: Int, mean: F64) -> [F64] {
+  require season_days >= 1
+
+  claim result.size <= history.size
+
+  last = history.last() else return []
+  day = history.size - 1
+  before = excesses_on(history[..day], season_days, phase, mean)
+  if day % season_days == phase and last is some(units) { before + [units - mean] } else { before }
+}
+
+proof fn other_days_add_nothing(
+  history: [F64?],
+  season_days: Int,
+  phase: Int,
+  mean: F64,
+  from: Int,
+  to: Int,
+) {
+  require season_days >= 1, 0 <= from <= to <= history.size
+  require every day in from..to { day % season_days != phase }
+
+  claim identical(
+    excesses_on(history[..to], season_days, phase, mean),
+    excesses_on(history[..from], season_days, phase, mean),
+  )
+
+  if from < to {
+    other_days_add_nothing(history, season_days, phase, mean, from, to - 1)
+  }
 }
 
 fn opening_level(history: [F64?], offsets: [F64]) -> F64 {
   require offsets.size >= 1
 
+  claim identical(result, level_of(history, offsets))
+
   var total = 0.0, count = 0
   for day, actual in history {
+    invariant count < opening_days and count == adjusted(history[..day], offsets).size
+    invariant identical(total, total_of(adjusted(history[..day], offsets)))
+
+    proof later_days_come_after(history, offsets, day + 1)
     units = actual else continue
     total += units - offsets[day % offsets.size]
     count += 1
@@ -101,6 +172,33 @@ fn opening_level(history: [F64?], offsets: [F64]) -> F64 {
   }
 
   total / F64(count)
+}
+
+spec fn level_of(history: [F64?], offsets: [F64]) -> F64 {
+  require offsets.size >= 1
+
+  mean_of(adjusted(history, offsets).first_items(opening_days))
+}
+
+// The known days' figures, each without what its day of the season adds.
+spec fn adjusted(history: [F64?], offsets: [F64]) -> [F64] {
+  require offsets.size >= 1
+
+  last = history.last() else return []
+  day = history.size - 1
+  before = adjusted(history[..day], offsets)
+  if last is some(units) { before + [units - offsets[day % offsets.size]] } else { before }
+}
+
+proof fn later_days_come_after(history: [F64?], offsets: [F64], days: Int) {
+  require offsets.size >= 1, 0 <= days <= history.size
+
+  spec earlier = adjusted(history[..days], offsets)
+  claim identical(adjusted(history, offsets).first_items(earlier.size), earlier)
+
+  if days < history.size {
+    later_days_come_after(history[..history.size - 1], offsets, days)
+  }
 }
 
 // An unknown day teaches nothing, so the level just follows its trend across it.
