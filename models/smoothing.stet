@@ -57,13 +57,22 @@ pub fn predict(weights: Family, history: [F64?], season_days: Size, horizon: Siz
   require season_days >= 1
 
   claim result.size == horizon
+  claim is_forecast(weights, history, season_days, result)
 
   offsets = if weights.is_seasonal { opening_offsets(history, season_days) } else { [0.0] }
   fit = smooth(weights, history, opening_level(history, offsets), offsets)
   best = fit.squared_error.find_min_by(error => error) else panic("there are 16 lanes")
+  spec lane = fitted(weights, best, history, season_days)
+  prove every k in 0..lanes { has_lane(fit, k, fitted(weights, k, history, season_days)) }
+  prove every other in fit.squared_error { other.is_nan() or fit.squared_error[best] <= other }
+  prove is_best_lane(weights, best, history, season_days)
 
   var days = List<F64>(), base = fit.level[best], slope = fit.trend[best]
   for ahead in 0..horizon {
+    invariant identical(base, days_later(lane, ahead).level)
+    invariant identical(slope, days_later(lane, ahead).trend)
+    invariant days.size == ahead and carries_on(lane, history.size, days)
+
     slope *= damping
     base += slope
     days.push(base + fit.offsets[(history.size + ahead) % offsets.size][best])
@@ -206,10 +215,19 @@ simd fn smooth(weights: Family, history: [F64?], first_level: F64, first_offsets
   require first_offsets.size >= 1
 
   claim result.offsets.size == first_offsets.size
+  claim every k in 0..lanes {
+    has_lane(result, k, lane_after(weights, k, history, first_level, first_offsets))
+  }
 
   var levels = [first_level; lanes], trends = [0.0; lanes], squared_error = [0.0; lanes]
   var offsets = first_offsets.map(offset => [offset; lanes]), phase = 0
-  for day in history {
+  for at, day in history {
+    invariant offsets.size == first_offsets.size and phase == at % offsets.size
+    invariant every k in 0..lanes {
+      fit = Fit { level: levels, trend: trends, offsets, squared_error }
+      has_lane(fit, k, lane_after(weights, k, history[..at], first_level, first_offsets))
+    }
+
     for k in 0..lanes {
       trends[k] *= damping
       levels[k] += trends[k]
@@ -232,4 +250,89 @@ simd fn smooth(weights: Family, history: [F64?], first_level: F64, first_offsets
   }
 
   Fit { level: levels, trend: trends, offsets, squared_error }
+}
+
+spec data Lane { level: F64, trend: F64, offsets: List<F64>, squared_error: F64 }
+
+// Where one lane stands after the history. Every day passes, and only a known one is learned from.
+spec fn lane_after(
+  weights: Family,
+  k: Int,
+  history: [F64?],
+  first_level: F64,
+  first_offsets: [F64],
+) -> Lane {
+  require 0 <= k < lanes, first_offsets.size >= 1
+
+  claim result.offsets.size == first_offsets.size
+
+  last = history.last()
+    else return Lane { level: first_level, trend: 0.0, offsets: first_offsets, squared_error: 0.0 }
+  day = history.size - 1
+  lane = a_day_later(lane_after(weights, k, history[..day], first_level, first_offsets))
+  units = last else return lane
+
+  phase = day % first_offsets.size
+  miss = units - lane.offsets[phase] - lane.level
+  Lane {
+    level: lane.level + weights.level[k] * miss,
+    trend: lane.trend + weights.trend[k] * miss,
+    offsets: lane.offsets.with_item_at(phase, lane.offsets[phase] + weights.season[k] * miss),
+    squared_error: lane.squared_error + miss * miss,
+  }
+}
+
+spec fn a_day_later(lane: Lane) -> Lane {
+  Lane { ..lane, level: lane.level + lane.trend * damping, trend: lane.trend * damping }
+}
+
+spec fn days_later(lane: Lane, days: Int) -> Lane {
+  if days <= 0 { lane } else { a_day_later(days_later(lane, days - 1)) }
+}
+
+spec fn has_lane(fit: Fit, k: Int, lane: Lane) -> Bool {
+  require 0 <= k < lanes
+
+  identical(lane.level, fit.level[k])
+    and identical(lane.trend, fit.trend[k])
+    and identical(lane.squared_error, fit.squared_error[k])
+    and lane.offsets.size == fit.offsets.size
+    and every phase in 0..fit.offsets.size { identical(lane.offsets[phase], fit.offsets[phase][k]) }
+}
+
+// Says that `days` carry on from the lane that best predicted the known days.
+pub spec fn is_forecast(weights: Family, history: [F64?], season_days: Int, days: [F64]) -> Bool {
+  require season_days >= 1, history.size <= 1 << 56
+
+  any best in 0..lanes {
+    is_best_lane(weights, best, history, season_days)
+      and carries_on(fitted(weights, best, history, season_days), history.size, days)
+  }
+}
+
+spec fn is_best_lane(weights: Family, best: Int, history: [F64?], season_days: Int) -> Bool {
+  require 0 <= best < lanes, season_days >= 1, history.size <= 1 << 56
+
+  every k in 0..lanes {
+    other = fitted(weights, k, history, season_days).squared_error
+    other.is_nan() or fitted(weights, best, history, season_days).squared_error <= other
+  }
+}
+
+spec fn carries_on(lane: Lane, first_day: Int, days: [F64]) -> Bool {
+  require first_day >= 0, lane.offsets.size >= 1
+
+  every ahead, units in days {
+    offset = lane.offsets[(first_day + ahead) % lane.offsets.size]
+    identical(units, days_later(lane, ahead + 1).level + offset)
+  }
+}
+
+spec fn fitted(weights: Family, k: Int, history: [F64?], season_days: Int) -> Lane {
+  require 0 <= k < lanes, season_days >= 1, history.size <= 1 << 56
+
+  claim result.offsets.size >= 1
+
+  offsets = if weights.is_seasonal { offsets_of(history, season_days) } else { [0.0] }
+  lane_after(weights, k, history, level_of(history, offsets), offsets)
 }
