@@ -1,5 +1,6 @@
 // The models that a row can be forecast by.
 
+import ./demand
 import ./models/intermittent
 import ./models/last_season
 import ./models/smoothing
@@ -23,8 +24,31 @@ pub fn predict(model: Model, history: [F64?], season: Size, horizon: Size) -> Li
 
   claim result.size == horizon
   claim every units in result { units >= 0.0 and units.is_finite() }
+  claim every ahead, units in extrapolate(model, history, season, horizon) {
+    result[ahead] == max(units, 0.0)
+  }
 
-  unbounded = match model {
+  extrapolate(model, history, season, horizon).map(at_least_zero)
+}
+
+fn extrapolate(model: Model, history: [F64?], season: Size, horizon: Size) -> List<F64> {
+  require season >= 1
+
+  claim result.size == horizon
+
+  // Each name stands for its own model.
+  claim match model {
+    :last_season => every ahead, units in result {
+      identical(units, last_season.repeated(history, season, history.size + ahead))
+    }
+    :level => smoothing.is_forecast(smoothing.level, history, season, result)
+    :trend => smoothing.is_forecast(smoothing.trend, history, season, result)
+    :season => smoothing.is_forecast(smoothing.season, history, season, result)
+    :trend_season => smoothing.is_forecast(smoothing.trend_season, history, season, result)
+    :intermittent => every units in result { intermittent.is_rate_of(demand.known(history), units) }
+  }
+
+  match model {
     :last_season => last_season.predict(history, season, horizon)
     :level => smoothing.predict(smoothing.level, history, season, horizon)
     :trend => smoothing.predict(smoothing.trend, history, season, horizon)
@@ -32,8 +56,6 @@ pub fn predict(model: Model, history: [F64?], season: Size, horizon: Size) -> Li
     :trend_season => smoothing.predict(smoothing.trend_season, history, season, horizon)
     :intermittent => intermittent.predict(history, horizon)
   }
-
-  unbounded.map(at_least_zero)
 }
 
 // A falling trend or a run of returns can point below zero, where there's no demand.

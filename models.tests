@@ -8,3 +8,10 @@ test "no model overflows on the largest figures" (signs: List<Bool?>, period: u8
   predicted = predict(each(Model.all), history, Int(period) + 1, 30)
   expect predicted.all(units => 0.0 <= units < 1e105)
 }
+
+// This doesn't look at how the models work. Any weight on a made-up zero would show here.
+test "a steady seller is forecast as steady, wherever it ran out" (is_out: List<Bool>, period: u8) {
+  days = is_out.map(was_out => if was_out { none } else { some(12.0) })
+  history = days + [some(12.0)] + days.reversed()
+  expect predict(each(Model.all), history, Int(period) + 1, 9) == [12.0; 9]
+}
