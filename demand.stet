@@ -65,6 +65,12 @@ pub fn start_of_last(demand: [F64?], count: Int) -> Size {
 
   claim result <= demand.size and known_days(demand[result..]) == count
 
+  // It's the one known day that has `count` of them from there on.
+  claim if count >= 1 { begins_last(demand, count, result) }
+  claim every day in 0..demand.size {
+    if begins_last(demand, count, day) { day == result }
+  }
+
   var start = demand.size, found = 0
   while found < count {
     start -= 1
@@ -72,4 +78,11 @@ pub fn start_of_last(demand: [F64?], count: Int) -> Size {
   }
 
   start
+}
+
+// Says that `day` is the first of the last `count` known days.
+pub spec fn begins_last(demand: [F64?], count: Int, day: Int) -> Bool {
+  0 <= day < demand.size
+    and demand[day] is not none
+    and demand[day..].count(later => later is not none) == count
 }

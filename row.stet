@@ -97,13 +97,58 @@ fn has_enough_history(history: [F64?], plan: Plan) -> Bool {
 pub fn withheld_error(model: Model, history: [F64?], plan: Plan) -> F64 {
   require has_enough_history(history, plan)
 
+  // There's a first withheld day, and the model is given only the days before it.
+  claim any first in 0..history.size { demand.begins_last(history, plan.withheld, first) }
+  claim every first in 0..history.size {
+    if demand.begins_last(history, plan.withheld, first) {
+      expected = models.predict(model, history[..first], plan.season, history.size - first)
+      identical(result, demand.mean_of(squared_misses(history[first..], expected)).sqrt())
+    }
+  }
+
   start = demand.start_of_last(history, plan.withheld)
   withheld = history[start..]
   predicted = models.predict(model, history[..start], plan.season, withheld.size)
   var squares = 0.0
   for day, actual in withheld {
+    invariant identical(squares, demand.total_of(squared_misses(withheld[..day], predicted)))
+
     if actual is some(units) { squares += (units - predicted[day]).powi(2) }
   }
 
   (squares / F64(plan.withheld)).sqrt()
+}
+
+// Has an item for each known day, which is set against that same day's prediction.
+spec fn squared_misses(actual: [F64?], predicted: [F64]) -> [F64] {
+  require actual.size <= predicted.size
+
+  claim result.size == actual.count(day => day is not none)
+
+  last = actual.last() else return []
+  at = actual.size - 1
+  before = squared_misses(actual[..at], predicted)
+  units = last else return before
+  before + [(units - predicted[at]) * (units - predicted[at])]
+}
+
+// If `b` is `a` with other figures on the withheld days, it's scored against the predictions that
+// were made for `a`. So no model can see the answers.
+pub proof fn withheld_figures_are_unseen(
+  model: Model,
+  a: [F64?],
+  b: [F64?],
+  plan: Plan,
+  first: Size,
+) {
+  require a.size == b.size, has_enough_history(b, plan)
+  require demand.begins_last(a, plan.withheld, first), identical(a[..first], b[..first])
+  require every day in first..a.size { (a[day] is none) == (b[day] is none) }
+
+  claim if withheld_error(model, b, plan) returns error {
+    predicted = models.predict(model, a[..first], plan.season, a.size - first)
+    identical(error, demand.mean_of(squared_misses(b[first..], predicted)).sqrt())
+  }
+
+  prove demand.begins_last(b, plan.withheld, first)
 }
