@@ -2,6 +2,8 @@
 // was out of stock, since nobody knows what would have sold. The models see only this form, so they
 // can't mistake such a day for one without buyers.
 
+import ./rounding
+
 // Errors are squared and added up, and figures beyond this could overflow there.
 pub const max_units = 1e100
 
@@ -85,4 +87,27 @@ pub spec fn begins_last(demand: [F64?], count: Int, day: Int) -> Bool {
   0 <= day < demand.size
     and demand[day] is not none
     and demand[day..].count(later => later is not none) == count
+}
+
+// Adding a usable figure to a float of this size changes nothing, so no total can get past it.
+pub const max_total = 1e120
+
+pub spec fn is_in_range(demand: [F64?]) -> Bool {
+  every day in demand {
+    if day is some(units) { units.abs() <= max_units }
+  }
+}
+
+pub proof fn total_is_bounded(demand: [F64?]) {
+  require is_in_range(demand)
+
+  claim total_of(known(demand)).abs() <= max_total
+
+  if demand.last() is some(last) {
+    earlier = demand[..demand.size - 1]
+    total_is_bounded(earlier)
+    if last is some(units) {
+      rounding.sum_is_bounded(total_of(known(earlier)), units, max_total, max_units)
+    }
+  }
 }

@@ -80,6 +80,12 @@ export fn run(
     }
   }
 
+  claim if succeeds {
+    every at in 0..statuses.size {
+      if statuses[at] is :written { typical_errors[at] >= 0.0 and typical_errors[at].is_finite() }
+    }
+  }
+
   // Each row is forecast from its own sales by the caller's settings. Its outcome goes into that
   // row's places, and a flagged row's are left alone.
   claim if succeeds {

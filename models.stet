@@ -28,6 +28,12 @@ pub fn predict(model: Model, history: [F64?], season: Size, horizon: Size) -> Li
     result[ahead] == max(units, 0.0)
   }
 
+  claim if model is :last_season
+      and demand.is_in_range(history)
+      and demand.known(history).size >= 1 {
+    every units in result { units <= demand.max_total }
+  }
+
   extrapolate(model, history, season, horizon).map(at_least_zero)
 }
 

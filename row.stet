@@ -2,6 +2,7 @@
 
 import ./demand
 import ./models { Model }
+import ./rounding
 
 pub type Days = Int where 1 <= it <= 1 << 56
 
@@ -21,6 +22,8 @@ pub fn forecast(history: [F64?], plan: Plan) -> Outcome {
     made.units.size == plan.horizon
       and every units in made.units { units >= 0.0 and units.is_finite() }
   }
+
+  claim if result is :made(made) { made.typical_error >= 0.0 and made.typical_error.is_finite() }
 
   // The forecast and the error are those of the model that's named.
   claim if result is :made(made) {
@@ -106,14 +109,31 @@ pub fn withheld_error(model: Model, history: [F64?], plan: Plan) -> F64 {
     }
   }
 
+  claim result >= 0.0 or result.is_nan()
+  claim if model is :last_season and demand.is_in_range(history) { result.is_finite() }
+
   start = demand.start_of_last(history, plan.withheld)
   withheld = history[start..]
   predicted = models.predict(model, history[..start], plan.season, withheld.size)
+  spec is_bounded = demand.is_in_range(history)
+    and every expected in predicted { expected <= demand.max_total }
+  prove demand.known(history[..start]).size >= 1
+  prove if model is :last_season and demand.is_in_range(history) {
+    demand.is_in_range(history[..start]) and is_bounded
+  }
+
   var squares = 0.0
   for day, actual in withheld {
     invariant identical(squares, demand.total_of(squared_misses(withheld[..day], predicted)))
+    invariant squares >= 0.0 or squares.is_nan()
+    invariant if is_bounded { squares <= max_squares }
 
-    if actual is some(units) { squares += (units - predicted[day]).powi(2) }
+    units = actual else continue
+    prove if is_bounded { squares + (units - predicted[day]).powi(2) <= max_squares } by {
+      squares_are_bounded(squares, units, predicted[day])
+    }
+
+    squares += (units - predicted[day]).powi(2)
   }
 
   (squares / F64(plan.withheld)).sqrt()
@@ -151,4 +171,19 @@ pub proof fn withheld_figures_are_unseen(
   }
 
   prove demand.begins_last(b, plan.withheld, first)
+}
+
+// Adding one of last season's squared misses to a float of this size changes nothing.
+const max_squares = 1e260
+
+proof fn squares_are_bounded(squares: F64, units: F64, predicted: F64) {
+  require 0.0 <= squares <= max_squares
+  require units.abs() <= demand.max_units, 0.0 <= predicted <= demand.max_total
+
+  claim squares + (units - predicted).powi(2) <= max_squares
+
+  miss = units - predicted
+  prove -demand.max_units - demand.max_total <= -demand.max_units - predicted <= miss <= units
+  rounding.square_is_bounded(miss, demand.max_total)
+  rounding.sum_is_bounded(squares, miss * miss, max_squares, demand.max_total * demand.max_total)
 }

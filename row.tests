@@ -93,3 +93,9 @@ test "the winner is the best of the models" (days: List<i8?>, season: Few, withh
   expect history.has(some(0.0)) or found.model is not :intermittent
   expect season > 1 or found.model is not :season | :trend_season
 }
+
+test "the error is finite on the largest figures" (signs: List<Bool?>, season: Few, withheld: Few) {
+  days = signs.map(day => day.map(is_up => if is_up { 1e100 } else { -1e100 }))
+  found = made(List.filled(9, some(1e100)) + days, Plan { season, withheld, horizon: 4 })
+  expect 0.0 <= found.typical_error < 2.1e100
+}

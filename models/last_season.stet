@@ -12,7 +12,18 @@ pub fn predict(history: [F64?], season: Size, horizon: Size) -> List<F64> {
     identical(units, repeated(history, season, history.size + ahead))
   }
 
+  // Unlike the other models, this one can't overflow.
+  claim if demand.is_in_range(history) and known(history).size >= 1 {
+    every units in result { units.abs() <= demand.max_total }
+  }
+
   mean = demand.mean(history)
+  prove if demand.is_in_range(history) and known(history).size >= 1 {
+    mean.abs() <= demand.max_total
+  } by {
+    demand.total_is_bounded(history)
+  }
+
   var latest = List.filled(season, mean), phase = 0
   for at, day in history {
     invariant phase == at % season
@@ -37,6 +48,8 @@ pub spec fn repeated(history: [F64?], season: Int, day: Int) -> F64 {
 // The figure of the latest known day that falls on this day of the season.
 spec fn latest_on(history: [F64?], season: Int, phase: Int) -> F64? {
   require season >= 1
+
+  claim if result is some(units) and demand.is_in_range(history) { units.abs() <= demand.max_units }
 
   last = history.last() else return none
   day = history.size - 1
