@@ -45,6 +45,9 @@ export fn run(
     and typical_errors.size == statuses.size
     and chosen.size == statuses.size
 
+  // No row can fail the night, whatever its figures.
+  claim never panics
+  claim terminates
   claim succeeds == (has_good_settings and has_good_sizes)
   claim if fails {
     identical(forecasts, old forecasts)

@@ -19,22 +19,35 @@ pub fn is_challenger(model: Model, history: [F64?], season: Size) -> Bool {
 }
 
 // Fits `model` to the history, which needs a known day, and returns the days that follow it.
-pub fn predict(model: Model, history: [F64?], season: Size, horizon: Size) -> List<F64> {
+// Returns none if they overflow, as smoothing could if its weights were unstable over a very long
+// history.
+pub fn predict(model: Model, history: [F64?], season: Size, horizon: Size) -> List<F64>? {
   require season >= 1
 
-  claim result.size == horizon
-  claim every units in result { units >= 0.0 and units.is_finite() }
-  claim every ahead, units in extrapolate(model, history, season, horizon) {
-    result[ahead] == max(units, 0.0)
+  claim (result is not none)
+    == every units in extrapolate(model, history, season, horizon) { units.is_finite() }
+  claim if result is some(days) {
+    days.size == horizon and every units in days { units >= 0.0 and units.is_finite() }
   }
 
+  claim if result is some(days) {
+    every ahead, units in extrapolate(model, history, season, horizon) {
+      days[ahead] == max(units, 0.0)
+    }
+  }
+
+  // There's always last season to fall back on.
   claim if model is :last_season
       and demand.is_in_range(history)
       and demand.known(history).size >= 1 {
-    every units in result { units <= demand.max_total }
+    result is some(days) and every units in days { units <= demand.max_total }
   }
 
-  extrapolate(model, history, season, horizon).map(at_least_zero)
+  unbounded = extrapolate(model, history, season, horizon)
+  if not unbounded.all(units => units.is_finite()) { return none }
+
+  // A falling trend or a run of returns can point below zero, where there's no demand.
+  unbounded.map(units => if units > 0.0 { units } else { 0.0 })
 }
 
 fn extrapolate(model: Model, history: [F64?], season: Size, horizon: Size) -> List<F64> {
@@ -62,15 +75,4 @@ fn extrapolate(model: Model, history: [F64?], season: Size, horizon: Size) -> Li
     :trend_season => smoothing.predict(smoothing.trend_season, history, season, horizon)
     :intermittent => intermittent.predict(history, horizon)
   }
-}
-
-// A falling trend or a run of returns can point below zero, where there's no demand.
-fn at_least_zero(units: F64) -> F64 {
-  claim result >= 0.0 and result.is_finite()
-
-  if not units.is_finite() {
-    panic("a model overflowed on sales that are within max_units")
-  }
-
-  if units > 0.0 { units } else { 0.0 }
 }

@@ -1,11 +1,12 @@
 test "a falling trend stops at zero" {
   predicted = predict(:trend, List.filled_by(50, day => some(F64(100 - 2 * day))), 7, 20)
+    else panic("it overflowed")
   expect predicted[5..] == [0.0; 15]
 }
 
 test "no model overflows on the largest figures" (signs: List<Bool?>, period: u8) {
   history = signs.map(day => day.map(is_up => if is_up { 1e100 } else { -1e100 })) + [some(1e100)]
-  predicted = predict(each(Model.all), history, Int(period) + 1, 30)
+  predicted = predict(each(Model.all), history, Int(period) + 1, 30) else panic("it overflowed")
   expect predicted.all(units => 0.0 <= units < 1e105)
 }
 
@@ -13,5 +14,10 @@ test "no model overflows on the largest figures" (signs: List<Bool?>, period: u8
 test "a steady seller is forecast as steady, wherever it ran out" (is_out: List<Bool>, period: u8) {
   days = is_out.map(was_out => if was_out { none } else { some(12.0) })
   history = days + [some(12.0)] + days.reversed()
-  expect predict(each(Model.all), history, Int(period) + 1, 9) == [12.0; 9]
+  expect predict(each(Model.all), history, Int(period) + 1, 9) == some(List.filled(9, 12.0))
+}
+
+test "a model that overflows in either direction has no forecast" {
+  history = List.filled(4, some(each(1e308, -1e308)))
+  expect predict(each(Model.all[1..]), history, 2, 3) is none
 }

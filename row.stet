@@ -16,6 +16,8 @@ pub fn forecast(history: [F64?], plan: Plan) -> Outcome {
   spec is_short = history.count(day => day is not none) < plan.withheld + 2 * plan.season
   spec has_bad_figure = any day in history { day is some(sold) and not (sold.abs() <= 1e100) }
 
+  claim never panics
+  claim terminates
   claim (result is :too_little_history) == is_short
   claim (result is :bad_sales) == (not is_short and has_bad_figure)
   claim if result is :made(made) {
@@ -27,7 +29,7 @@ pub fn forecast(history: [F64?], plan: Plan) -> Outcome {
 
   // The forecast and the error are those of the model that's named.
   claim if result is :made(made) {
-    identical(made.units, models.predict(made.model, history, plan.season, plan.horizon))
+    identical(some(made.units), models.predict(made.model, history, plan.season, plan.horizon))
       and identical(made.typical_error, withheld_error(made.model, history, plan))
   }
 
@@ -38,7 +40,7 @@ pub fn forecast(history: [F64?], plan: Plan) -> Outcome {
 
   claim if result is :made(made) {
     every model: Model {
-      if is_tried(model, history, plan.season) {
+      if is_tried(model, history, plan.season) and has_forecast(model, history, plan) {
         not (withheld_error(model, history, plan) < made.typical_error)
       }
     }
@@ -47,7 +49,9 @@ pub fn forecast(history: [F64?], plan: Plan) -> Outcome {
   // A model that doesn't fit the case is never named, and a tie goes to the one listed first.
   claim if result is :made(made) {
     is_tried(made.model, history, plan.season) and every model: Model {
-      if is_tried(model, history, plan.season) and Int(model) < Int(made.model) {
+      if is_tried(model, history, plan.season)
+          and has_forecast(model, history, plan)
+          and Int(model) < Int(made.model) {
         withheld_error(model, history, plan) != made.typical_error
       }
     }
@@ -56,10 +60,32 @@ pub fn forecast(history: [F64?], plan: Plan) -> Outcome {
   if not has_enough_history(history, plan) { return :too_little_history }
   if not demand.is_usable(history) { return :bad_sales }
 
-  // The winner is fitted again with the withheld days, since they're the most recent.
-  (model, typical_error) = choose(history, plan)
-  units = models.predict(model, history, plan.season, plan.horizon)
-  :made(Forecast { model, typical_error, units })
+  :made(best_forecast(history, plan))
+}
+
+// The winner is fitted again with the withheld days, since they're the most recent. If it then
+// overflows, the next best model takes its place, so that one row can't fail the night.
+inline fn best_forecast(history: [F64?], plan: Plan) -> Forecast {
+  require has_enough_history(history, plan)
+
+  var overflowed = List<Model>()
+  loop {
+    invariant every model in overflowed { not has_forecast(model, history, plan) }
+    invariant overflowed.size <= Model.all.count(model => overflowed.has(model))
+    decreases Model.all.size - overflowed.size
+
+    (model, typical_error) = choose(history, plan, overflowed)
+    if models.predict(model, history, plan.season, plan.horizon) is some(units) {
+      return Forecast { model, typical_error, units }
+    }
+
+    if model is :last_season { panic("last season can't overflow on usable figures") }
+    overflowed.push(model)
+  }
+}
+
+spec fn has_forecast(model: Model, history: [F64?], plan: Plan) -> Bool {
+  models.predict(model, history, plan.season, plan.horizon) is not none
 }
 
 // The models that a row is owed a try of, stated apart from `models.is_challenger`.
@@ -76,12 +102,12 @@ spec fn is_tried(model: Model, history: [F64?], season: Int) -> Bool {
 
 // Returns the model with the least error on the withheld days, and that error. A tie goes to
 // repeating last season, and otherwise to the model that's listed first.
-fn choose(history: [F64?], plan: Plan) -> (Model, F64) {
+fn choose(history: [F64?], plan: Plan, overflowed: [Model]) -> (Model, F64) {
   require has_enough_history(history, plan)
 
   var best = Model.last_season, least = withheld_error(:last_season, history, plan)
   for model in Model.all {
-    if not models.is_challenger(model, history, plan.season) { continue }
+    if overflowed.has(model) or not models.is_challenger(model, history, plan.season) { continue }
     error = withheld_error(model, history, plan)
     if error < least { (best, least) = (model, error) }
   }
@@ -96,7 +122,7 @@ fn has_enough_history(history: [F64?], plan: Plan) -> Bool {
 
 // Fits the model without the withheld days, and returns its root mean square error on them. The
 // mean absolute error would reward a forecast of zero for anything that sells on under half of
-// days.
+// days. A model that overflows gets an infinite error, so it never wins.
 pub fn withheld_error(model: Model, history: [F64?], plan: Plan) -> F64 {
   require has_enough_history(history, plan)
 
@@ -105,7 +131,7 @@ pub fn withheld_error(model: Model, history: [F64?], plan: Plan) -> F64 {
   claim every first in 0..history.size {
     if demand.begins_last(history, plan.withheld, first) {
       expected = models.predict(model, history[..first], plan.season, history.size - first)
-      identical(result, demand.mean_of(squared_misses(history[first..], expected)).sqrt())
+      identical(result, error_of(history[first..], expected))
     }
   }
 
@@ -114,10 +140,12 @@ pub fn withheld_error(model: Model, history: [F64?], plan: Plan) -> F64 {
 
   start = demand.start_of_last(history, plan.withheld)
   withheld = history[start..]
-  predicted = models.predict(model, history[..start], plan.season, withheld.size)
+  prove demand.known(history[..start]).size >= 1
+  prove if demand.is_in_range(history) { demand.is_in_range(history[..start]) }
+  predicted =
+    models.predict(model, history[..start], plan.season, withheld.size) else return F64.infinity()
   spec is_bounded = demand.is_in_range(history)
     and every expected in predicted { expected <= demand.max_total }
-  prove demand.known(history[..start]).size >= 1
   prove if model is :last_season and demand.is_in_range(history) {
     demand.is_in_range(history[..start]) and is_bounded
   }
@@ -137,6 +165,11 @@ pub fn withheld_error(model: Model, history: [F64?], plan: Plan) -> F64 {
   }
 
   (squares / F64(plan.withheld)).sqrt()
+}
+
+spec fn error_of(actual: [F64?], predicted: List<F64>?) -> F64 {
+  days = predicted else return F64.infinity()
+  demand.mean_of(squared_misses(actual, days)).sqrt()
 }
 
 // Has an item for each known day, which is set against that same day's prediction.
@@ -167,7 +200,7 @@ pub proof fn withheld_figures_are_unseen(
 
   claim if withheld_error(model, b, plan) returns error {
     predicted = models.predict(model, a[..first], plan.season, a.size - first)
-    identical(error, demand.mean_of(squared_misses(b[first..], predicted)).sqrt())
+    identical(error, error_of(b[first..], predicted))
   }
 
   prove demand.begins_last(b, plan.withheld, first)

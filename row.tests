@@ -99,3 +99,28 @@ test "the error is finite on the largest figures" (signs: List<Bool?>, season: F
   found = made(List.filled(9, some(1e100)) + days, Plan { season, withheld, horizon: 4 })
   expect 0.0 <= found.typical_error < 2.1e100
 }
+
+// No short row of usable figures overflows, so these two tests go in below the check for those.
+test "a model that overflows before the withheld days loses" {
+  history = List.filled(6, some(1e308))
+  expect withheld_error(:level, history, pairs) == F64.infinity()
+  expect best_forecast(history, pairs)
+    == Forecast { model: :last_season, typical_error: 0.0, units: [1e308; 3] }
+}
+
+test "a winner that overflows when it's fitted again gives way" {
+  // Seven of these can be added up, but eight can't.
+  huge = F64(2).powi(1021)
+  var history = List.filled(8, some(huge))
+  history[5] = huge * (1.0 + F64.epsilon())
+  expect choose(history, pairs, []) == (Model.level, 0.0)
+
+  found = best_forecast(history, pairs)
+  expect found.model is :last_season and found.units == [huge; 3]
+}
+
+test "the next best model takes the place of one that overflowed" {
+  history = noisy(day => 20.0 + F64(day))
+  expect choose(history, weeks, []).0 is :trend
+  expect choose(history, weeks, [:trend]).0 is :trend_season
+}
