@@ -7,6 +7,30 @@ fn are_near(actual: [F64], wanted: [F64], tolerance: F64) -> Bool {
     and every at in 0..actual.size { (actual[at] - wanted[at]).abs() <= tolerance }
 }
 
+// The claims and the plain fit both take their weights from the families, so they'd miss a slip
+// there.
+test "a family has a lane for each combination of weights" {
+  made = family([0.125, 0.25, 0.5, 1.0], [0.25, 0.5], [0.0, 0.75])
+  (weight, share, seasonal) = (each(0.125, 0.25, 0.5, 1.0), each(0.25, 0.5), each(0.0, 0.75))
+  expect any k in 0..lanes {
+    (made.level[k], made.trend[k], made.season[k]) == (weight, weight * share, seasonal)
+  }
+}
+
+test "a family learns just the parts that it's named for" {
+  (weights, has_trend, has_season) = each(
+    (level, false, false),
+    (trend, true, false),
+    (season, false, true),
+    (trend_season, true, true),
+  )
+
+  expect weights.is_seasonal == has_season
+  expect weights.level.all(weight => 0.0 < weight < 1.0)
+  expect weights.trend.all(weight => if has_trend { 0.0 < weight < 1.0 } else { weight == 0.0 })
+  expect weights.season.all(weight => if has_season { 0.0 < weight < 1.0 } else { weight == 0.0 })
+}
+
 test "steady sales are forecast as they are, across a stock-out" {
   var history = days(60, _ => 12.0)
   for day in 45..60 { history[day] = none }

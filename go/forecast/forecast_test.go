@@ -10,7 +10,8 @@ import (
 
 var small = Settings{Days: 6, Season: 2, Withheld: 2, Horizon: 3}
 
-// markedOutput is full of -1, which the library never writes.
+// markedOutput is full of -1, which the library never writes. Its models are Intermittent, since
+// a zero couldn't be told from a LastSeason that was written.
 func markedOutput(rows, horizon int) Output {
 	out := NewOutput(rows, horizon)
 	for i := range out.Forecasts {
@@ -18,6 +19,7 @@ func markedOutput(rows, horizon int) Output {
 	}
 	for i := range out.TypicalErrors {
 		out.TypicalErrors[i] = -1
+		out.Models[i] = Intermittent
 	}
 	return out
 }
@@ -37,7 +39,7 @@ func TestFlaggedRowsAreLeftUnwritten(t *testing.T) {
 	want := Output{
 		Forecasts:     []float64{-1, -1, -1, 1, 2, 1, -1, -1, -1},
 		TypicalErrors: []float64{-1, 0, -1},
-		Models:        []Model{LastSeason, LastSeason, LastSeason},
+		Models:        []Model{Intermittent, LastSeason, Intermittent},
 		Statuses:      []Status{TooLittleHistory, Written, BadSales},
 	}
 	if !reflect.DeepEqual(out, want) {
@@ -86,6 +88,19 @@ func TestModelNames(t *testing.T) {
 		Model(99):    "Model(99)",
 	} {
 		if got := model.String(); got != want {
+			t.Errorf("got %q, want %q", got, want)
+		}
+	}
+}
+
+func TestStatusNames(t *testing.T) {
+	for status, want := range map[Status]string{
+		TooLittleHistory: "too_little_history",
+		BadSales:         "bad_sales",
+		Written:          "written",
+		Status(99):       "Status(99)",
+	} {
+		if got := status.String(); got != want {
 			t.Errorf("got %q, want %q", got, want)
 		}
 	}
