@@ -15,10 +15,14 @@ pub proof fn square_is_bounded(a: F64, limit: F64) {
 
   claim a * a <= limit * limit or a * a <= -limit * -limit
 
-  product_keeps_order(a, limit, a)
-  product_keeps_order(a, limit, limit)
-  product_keeps_order(-limit, a, a)
-  product_keeps_order(-limit, a, -limit)
+  // Each factor in turn is moved out to the limit on its own side of zero.
+  if a >= 0.0 {
+    product_keeps_order(a, limit, a)
+    product_keeps_order(a, limit, limit)
+  } else {
+    product_keeps_order(-limit, a, a)
+    product_keeps_order(-limit, a, -limit)
+  }
 }
 
 proof fn product_keeps_order(low: F64, high: F64, factor: F64) {

@@ -146,9 +146,7 @@ pub fn withheld_error(model: Model, history: [F64?], plan: Plan) -> F64 {
     models.predict(model, history[..start], plan.season, withheld.size) else return F64.infinity()
   spec is_bounded = demand.is_in_range(history)
     and every expected in predicted { expected <= demand.max_total }
-  prove if model is :last_season and demand.is_in_range(history) {
-    demand.is_in_range(history[..start]) and is_bounded
-  }
+  prove if model is :last_season and demand.is_in_range(history) { is_bounded }
 
   var squares = 0.0
   for day, actual in withheld {

@@ -98,7 +98,6 @@ fn opening_offset(history: [F64?], season_days: Size, phase: Size, mean: F64) ->
   claim identical(result, offset_of(history, season_days, phase, mean))
 
   var total = 0.0, count = 0, day: Int = phase
-  proof other_days_add_nothing(history, season_days, phase, mean, 0, min(phase, history.size))
   while day < history.size {
     invariant day % season_days == phase
     invariant count == excesses_on(history[..min(day, history.size)], season_days, phase, mean).size
