@@ -2,6 +2,8 @@
 // A model is fitted by running 16 choices of weights side by side, one in each vector lane, and
 // keeping the one whose predictions of the next day had the least squared error.
 
+part smoothing_spec
+
 import ../demand { known, mean_of, total_of }
 
 const lanes = 16
@@ -115,53 +117,6 @@ fn opening_offset(history: [F64?], season_days: Size, phase: Size, mean: F64) ->
   if count == 0 { 0.0 } else { total / F64(count) }
 }
 
-spec fn offsets_of(history: [F64?], season_days: Int) -> [F64] {
-  require season_days >= 1, history.size <= 1 << 56
-
-  range_list(0, season_days)
-    .map(phase => offset_of(history, season_days, phase, mean_of(known(history))))
-}
-
-spec fn offset_of(history: [F64?], season_days: Int, phase: Int, mean: F64) -> F64 {
-  require season_days >= 1, history.size <= 1 << 56
-
-  excesses = excesses_on(history, season_days, phase, mean)
-  if excesses.is_empty() { 0.0 } else { mean_of(excesses) }
-}
-
-// How far above the mean each known day was, of those that fall on this day of the season.
-spec fn excesses_on(history: [F64?], season_days: Int, phase: Int, mean: F64) -> [F64] {
-  require season_days >= 1
-
-  claim result.size <= history.size
-
-  last = history.last() else return []
-  day = history.size - 1
-  before = excesses_on(history[..day], season_days, phase, mean)
-  if day % season_days == phase and last is some(units) { before + [units - mean] } else { before }
-}
-
-proof fn other_days_add_nothing(
-  history: [F64?],
-  season_days: Int,
-  phase: Int,
-  mean: F64,
-  from: Int,
-  to: Int,
-) {
-  require season_days >= 1, 0 <= from <= to <= history.size
-  require every day in from..to { day % season_days != phase }
-
-  claim identical(
-    excesses_on(history[..to], season_days, phase, mean),
-    excesses_on(history[..from], season_days, phase, mean),
-  )
-
-  if from < to {
-    other_days_add_nothing(history, season_days, phase, mean, from, to - 1)
-  }
-}
-
 fn opening_level(history: [F64?], offsets: [F64]) -> F64 {
   require offsets.size >= 1
 
@@ -180,33 +135,6 @@ fn opening_level(history: [F64?], offsets: [F64]) -> F64 {
   }
 
   total / F64(count)
-}
-
-spec fn level_of(history: [F64?], offsets: [F64]) -> F64 {
-  require offsets.size >= 1
-
-  mean_of(adjusted(history, offsets).first_items(opening_days))
-}
-
-// The known days' figures, each without what its day of the season adds.
-spec fn adjusted(history: [F64?], offsets: [F64]) -> [F64] {
-  require offsets.size >= 1
-
-  last = history.last() else return []
-  day = history.size - 1
-  before = adjusted(history[..day], offsets)
-  if last is some(units) { before + [units - offsets[day % offsets.size]] } else { before }
-}
-
-proof fn later_days_come_after(history: [F64?], offsets: [F64], days: Int) {
-  require offsets.size >= 1, 0 <= days <= history.size
-
-  spec earlier = adjusted(history[..days], offsets)
-  claim identical(adjusted(history, offsets).first_items(earlier.size), earlier)
-
-  if days < history.size {
-    later_days_come_after(history[..history.size - 1], offsets, days)
-  }
 }
 
 // An unknown day teaches nothing, so the level just follows its trend across it.
@@ -249,89 +177,4 @@ simd fn smooth(weights: Family, history: [F64?], first_level: F64, first_offsets
   }
 
   Fit { level: levels, trend: trends, offsets, squared_error }
-}
-
-spec data Lane { level: F64, trend: F64, offsets: List<F64>, squared_error: F64 }
-
-// Where one lane stands after the history. Every day passes, and only a known one is learned from.
-spec fn lane_after(
-  weights: Family,
-  k: Int,
-  history: [F64?],
-  first_level: F64,
-  first_offsets: [F64],
-) -> Lane {
-  require 0 <= k < lanes, first_offsets.size >= 1
-
-  claim result.offsets.size == first_offsets.size
-
-  last = history.last()
-    else return Lane { level: first_level, trend: 0.0, offsets: first_offsets, squared_error: 0.0 }
-  day = history.size - 1
-  lane = a_day_later(lane_after(weights, k, history[..day], first_level, first_offsets))
-  units = last else return lane
-
-  phase = day % first_offsets.size
-  miss = units - lane.offsets[phase] - lane.level
-  Lane {
-    level: lane.level + weights.level[k] * miss,
-    trend: lane.trend + weights.trend[k] * miss,
-    offsets: lane.offsets.with_item_at(phase, lane.offsets[phase] + weights.season[k] * miss),
-    squared_error: lane.squared_error + miss * miss,
-  }
-}
-
-spec fn a_day_later(lane: Lane) -> Lane {
-  Lane { ..lane, level: lane.level + lane.trend * damping, trend: lane.trend * damping }
-}
-
-spec fn days_later(lane: Lane, days: Int) -> Lane {
-  if days <= 0 { lane } else { a_day_later(days_later(lane, days - 1)) }
-}
-
-spec fn has_lane(fit: Fit, k: Int, lane: Lane) -> Bool {
-  require 0 <= k < lanes
-
-  identical(lane.level, fit.level[k])
-    and identical(lane.trend, fit.trend[k])
-    and identical(lane.squared_error, fit.squared_error[k])
-    and lane.offsets.size == fit.offsets.size
-    and every phase in 0..fit.offsets.size { identical(lane.offsets[phase], fit.offsets[phase][k]) }
-}
-
-// Says that `days` carry on from the lane that best predicted the known days.
-pub spec fn is_forecast(weights: Family, history: [F64?], season_days: Int, days: [F64]) -> Bool {
-  require season_days >= 1, history.size <= 1 << 56
-
-  any best in 0..lanes {
-    is_best_lane(weights, best, history, season_days)
-      and carries_on(fitted(weights, best, history, season_days), history.size, days)
-  }
-}
-
-spec fn is_best_lane(weights: Family, best: Int, history: [F64?], season_days: Int) -> Bool {
-  require 0 <= best < lanes, season_days >= 1, history.size <= 1 << 56
-
-  every k in 0..lanes {
-    other = fitted(weights, k, history, season_days).squared_error
-    other.is_nan() or fitted(weights, best, history, season_days).squared_error <= other
-  }
-}
-
-spec fn carries_on(lane: Lane, first_day: Int, days: [F64]) -> Bool {
-  require first_day >= 0, lane.offsets.size >= 1
-
-  every ahead, units in days {
-    offset = lane.offsets[(first_day + ahead) % lane.offsets.size]
-    identical(units, days_later(lane, ahead + 1).level + offset)
-  }
-}
-
-spec fn fitted(weights: Family, k: Int, history: [F64?], season_days: Int) -> Lane {
-  require 0 <= k < lanes, season_days >= 1, history.size <= 1 << 56
-
-  claim result.offsets.size >= 1
-
-  offsets = if weights.is_seasonal { offsets_of(history, season_days) } else { [0.0] }
-  lane_after(weights, k, history, level_of(history, offsets), offsets)
 }
