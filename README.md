@@ -72,17 +72,29 @@ The row's last `Withheld` in-stock days are set aside. Each model is fitted to t
 `Run` returns an error if a setting is out of range, a slice has the wrong length or an output overlaps another slice.
 
 ## What's proved
-These hold for every call of the library that returns.
-- A model is chosen over repeating last season only if its error on the withheld days is strictly less, and no other model that was tried has a lesser one. Working out that error, with the withheld days kept from the model, is only tested.
-- The figures on out-of-stock days change nothing, and neither do other rows' figures. The models get such a day as unknown, and not as zero. That each model then skips it is only tested.
-- No forecast that's written is negative.
-- A row is flagged exactly when the table of statuses says, and then keeps its forecast, error and model. Every other row gets the forecast and the error of the model that it names.
-- A call is refused for its settings or lengths exactly when they're wrong, and then writes nothing.
-- No index or integer goes out of range.
+These hold for every call, as long as memory doesn't run out. They stop at `run` in forecast.stet, which the Go wrapper calls.
 
-That a forecast is finite is checked on every call. If one weren't, `Run` would return an error.
+**The choice of a model**
+- A model is chosen over repeating last season only if its error on the withheld days is strictly less.
+- No other model that's tried has a lesser error, unless its forecast overflows. The seasonal models are tried whenever the season is over a day, `intermittent` when the table says, and the rest always. Ties go by the table.
+- That error is the root mean square miss on just the last `Withheld` in-stock days, each against its own day's prediction. The predictions are made from the earlier days, and don't depend on the withheld figures.
+
+**Out-of-stock days**
+- Their figures change nothing, and neither do other rows' figures.
+- `last_season` repeats the latest in-stock figure for each day of the season, or the mean of the in-stock days if there's none.
+- `intermittent` is fitted to the in-stock days' figures alone, as if the other days weren't there.
+- The four smoothing models take their opening level and seasonal amounts from in-stock days alone. They learn nothing from any other day, which passes just as a day of the forecast does.
+
+**What's written**
+- Every forecast and typical error that's written is finite, and not negative.
+- A row is flagged exactly when the table of statuses says, and then keeps its forecast, error and model. Every other row gets the forecast and the error of the model that it names, from its own sales and the caller's settings.
+- A call is refused for its settings or lengths exactly when they're wrong, and then writes nothing.
+- Every call ends, and none panics, so no row's figures can fail the night.
+
+## What's checked on every call
+`last_season` is proved never to overflow, but the other models aren't. Their predictions are checked, and one that isn't finite takes that model out of the running for that row.
 
 ## What's only tested
-- Each smoothing model agrees with a plain version of its recurrences, on generated histories.
+- That the recurrences are the published ones. The code is proved to follow recurrences that are written out in its claims, with the weights that best predict each next in-stock day. But the claims share the code's constants: the lists of weights, the 2% fade and the 28 opening days. Tests compare each model with the textbook's form on generated histories, and check how the weights are combined.
 - On the made-up shop of 50,000 products, the error on days that the library never saw is about a quarter less than that of repeating last week. It hasn't been tried on real sales.
 - The Go wrapper, including overlapping slices, and calls from several goroutines at once.
