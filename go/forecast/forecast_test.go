@@ -77,6 +77,17 @@ func TestForecastsCannotOverwriteTheSales(t *testing.T) {
 	}
 }
 
+func TestAnOutputWithUnknownValuesIsRefused(t *testing.T) {
+	badModel, badStatus := markedOutput(1, 3), markedOutput(1, 3)
+	badModel.Models[0], badStatus.Statuses[0] = 99, 99
+	for _, out := range []Output{badModel, badStatus} {
+		err := Run(small, make([]float64, 6), make([]bool, 6), out)
+		if err == nil || slices.Max(out.Forecasts) != -1 || out.TypicalErrors[0] != -1 {
+			t.Errorf("got %v, and the output %v", err, out)
+		}
+	}
+}
+
 func TestModelNames(t *testing.T) {
 	for model, want := range map[Model]string{
 		LastSeason:   "last_season",
