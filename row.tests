@@ -65,6 +65,16 @@ test "a tie goes to repeating last season" {
   expect found == Forecast { model: :last_season, typical_error: 0.0, units: [units; 14] }
 }
 
+test "a standing order that has doubled is repeated, since the seasonal models only tie" {
+  history = List.filled_by(70, day => {
+    some(if day % 7 != 0 { 0.0 } else if day < 42 { 1.0 } else { 2.0 })
+  })
+
+  found = made(history, weeks)
+  expect found.model is :last_season
+  expect found.units[..7] == [2.0, 0.0, 0.0, 0.0, 0.0, 0.0, 0.0]
+}
+
 test "the models are judged without seeing the withheld days, and the forecast then uses them" {
   found = made(List.filled_by(70, day => some(if day < 42 { 10.0 } else { 30.0 })), weeks)
   expect found == Forecast { model: :last_season, typical_error: 20.0, units: [30.0; 14] }
