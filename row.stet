@@ -36,6 +36,7 @@ pub fn forecast(history: [F64?], plan: Plan) -> Outcome {
   // Last season is only set aside for a model that did better, and no model did better still.
   claim if result is :made(made) and made.model != :last_season {
     made.typical_error < withheld_error(:last_season, history, plan)
+      and beats(made.typical_error, withheld_error(:last_season, history, plan), history)
   }
 
   claim if result is :made(made) {
@@ -81,6 +82,13 @@ inline fn best_forecast(history: [F64?], plan: Plan) -> Forecast {
 
     if model is :last_season { panic("last season can't overflow on usable figures") }
     overflowed.push(model)
+  }
+}
+
+// Says that `error` is less than `other` by more than a trillionth of each of the row's figures.
+spec fn beats(error: F64, other: F64, history: [F64?]) -> Bool {
+  every day in history {
+    if day is some(units) { error + 1e-12 * units.abs() < other }
   }
 }
 

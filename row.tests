@@ -104,6 +104,25 @@ test "the winner is the best of the models" (days: List<i8?>, season: Few, withh
   expect season > 1 or found.model is not :season | :trend_season
 }
 
+// These two build their ties from the sales, and don't look at the errors, which are rounded.
+test "no seasonal model beats a season that repeated exactly" (pattern: [i8; 7], later: [i8; 7]) {
+  (unit, seasons) = (each(1.0, 0.1, 1e-9, 1e9), each(2, 6, 100))
+  figures = List.filled_by(7 * seasons, day => pattern[day % 7]) + later
+  history = figures.map(units => some(unit * F64(units)))
+  expect made(history, Plan { ..weeks, withheld: 7 }).model is not :season | :trend_season
+}
+
+test "no trend beats the level of sales that settled long ago" (settled: u8, later: u8) {
+  // One day of the week is out of stock from the change on, so last season does worse than both.
+  history = List.filled_by(700, day => {
+    if day < 28 { return some(100.0) }
+    if day >= 672 { return some(0.1 * F64(later)) }
+    if day % 7 == 0 { none } else { some(0.1 * F64(settled)) }
+  })
+
+  expect made(history, weeks).model is not :trend
+}
+
 test "the error is finite on the largest figures" (signs: List<Bool?>, season: Few, withheld: Few) {
   days = signs.map(day => day.map(is_up => if is_up { 1e100 } else { -1e100 }))
   found = made(List.filled(9, some(1e100)) + days, Plan { season, withheld, horizon: 4 })
