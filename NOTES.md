@@ -6,7 +6,7 @@
 - **How little history is too little?** Fewer in-stock days than the withheld days and two full seasons.
 
 ## Rules that must always hold
-1. I never get another model in place of "repeat last season" unless it did better on the withheld days.
+1. I never get another model in place of "repeat last season" unless it did better on the withheld days, and not just by rounding.
 2. A day when my item was out of stock never counts as a day when nobody wanted it. Whatever figure I pass for that day changes nothing.
 3. No forecast or typical error is negative, infinite or NaN.
 4. A row with too little history is flagged, and its forecast, error and model stay as I passed them. A row with enough good history gets a forecast.

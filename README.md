@@ -52,7 +52,7 @@ too_little_history
 For daily sales, start with `Season: 7, Withheld: 28`. Mark the days before a product was launched as out of stock, or they count as days when nobody wanted it.
 
 ## How a row is forecast
-The row's last `Withheld` in-stock days are set aside. Each model is fitted to the days before them, and predicts them all from there. Its *typical error* is the root mean square of its misses, in units a day. The model with the least error is fitted again to the whole row, and gives the forecast. A tie goes to the model that's higher in this table.
+The row's last `Withheld` in-stock days are set aside. Each model is fitted to the days before them, and predicts them all from there. Its *typical error* is the root mean square of its misses, in units a day. The model with the least error is fitted again to the whole row, and gives the forecast. A tie goes to the model that's higher in this table. So that rounding can't break one, errors are tied if they differ by no more than a trillionth of the row's largest in-stock figure.
 
 | Model | What it forecasts |
 |-|-|
@@ -75,8 +75,8 @@ The row's last `Withheld` in-stock days are set aside. Each model is fitted to t
 These hold for every call, as long as memory doesn't run out. They stop at `run` in forecast.stet, which the Go wrapper calls.
 
 **The choice of a model**
-- A model is chosen over repeating last season only if its error on the withheld days is strictly less.
-- No other model that's tried has a lesser error, unless its forecast overflows. The seasonal models are tried whenever the season is over a day, `intermittent` when the table says, and the rest always. Ties go by the table.
+- A model is chosen over repeating last season only if its error on the withheld days is less, by more than that trillionth.
+- No other model that's tried beats the winner by more than that, unless its forecast overflows. The seasonal models are tried whenever the season is over a day, `intermittent` when the table says, and the rest always. Equal errors go by the table.
 - That error is the root mean square miss on just the last `Withheld` in-stock days, each against its own day's prediction. The predictions are made from the earlier days, and don't depend on the withheld figures.
 
 **Out-of-stock days**
@@ -96,5 +96,6 @@ These hold for every call, as long as memory doesn't run out. They stop at `run`
 
 ## What's only tested
 - That the recurrences are the published ones. The code is proved to follow recurrences that are written out in its claims, with the weights that best predict each next in-stock day. But the claims share the code's constants: the lists of weights, the 2% fade and the 28 opening days. Tests compare each model with the textbook's form on generated histories, and check how the weights are combined.
+- That rounding stays below the trillionth, and that two smoothing models whose errors differ by less than that go by the table.
 - On the made-up shop of 50,000 products, the error on days that the library never saw is about a quarter less than that of repeating last week. It hasn't been tried on real sales.
 - The Go wrapper, including its refusal of overlapping slices and of unknown models or statuses, and calls from several goroutines at once.

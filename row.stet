@@ -33,7 +33,8 @@ pub fn forecast(history: [F64?], plan: Plan) -> Outcome {
       and identical(made.typical_error, withheld_error(made.model, history, plan))
   }
 
-  // Last season is only set aside for a model that did better, and no model did better still.
+  // Last season is only set aside for a model that did better, and not just by rounding. No model
+  // did better still.
   claim if result is :made(made) and made.model != :last_season {
     made.typical_error < withheld_error(:last_season, history, plan)
       and beats(made.typical_error, withheld_error(:last_season, history, plan), history)
@@ -42,7 +43,7 @@ pub fn forecast(history: [F64?], plan: Plan) -> Outcome {
   claim if result is :made(made) {
     every model: Model {
       if is_tried(model, history, plan.season) and has_forecast(model, history, plan) {
-        not (withheld_error(model, history, plan) < made.typical_error)
+        not beats(withheld_error(model, history, plan), made.typical_error, history)
       }
     }
   }
@@ -61,7 +62,17 @@ pub fn forecast(history: [F64?], plan: Plan) -> Outcome {
   if not has_enough_history(history, plan) { return :too_little_history }
   if not demand.is_usable(history) { return :bad_sales }
 
-  :made(best_forecast(history, plan))
+  best = best_forecast(history, plan)
+  proof margin_decides(best.typical_error, withheld_error(:last_season, history, plan), history)
+  prove every model: Model {
+    error = withheld_error(model, history, plan)
+    beats(error, best.typical_error, history)
+      == (error + rounding_margin(history) < best.typical_error)
+  } by {
+    margin_decides(withheld_error(model, history, plan), best.typical_error, history)
+  }
+
+  :made(best)
 }
 
 // The winner is fitted again with the withheld days, since they're the most recent. If it then
@@ -113,14 +124,65 @@ spec fn is_tried(model: Model, history: [F64?], season: Int) -> Bool {
 fn choose(history: [F64?], plan: Plan, overflowed: [Model]) -> (Model, F64) {
   require has_enough_history(history, plan)
 
+  claim identical(result.1, withheld_error(result.0, history, plan))
+  claim if demand.is_in_range(history) { result.1 >= 0.0 and result.1.is_finite() }
+  claim result.0 is :last_season
+    or is_tried(result.0, history, plan.season)
+      and not overflowed.has(result.0)
+      and result.1 + rounding_margin(history) < withheld_error(:last_season, history, plan)
+  claim every model: Model {
+    if is_tried(model, history, plan.season) and not overflowed.has(model) {
+      error = withheld_error(model, history, plan)
+      not (error + rounding_margin(history) < result.1)
+        and (Int(model) >= Int(result.0) or error != result.1)
+    }
+  }
+
+  margin = rounding_margin(history)
   var best = Model.last_season, least = withheld_error(:last_season, history, plan)
-  for model in Model.all {
+  for at, model in Model.all {
+    invariant identical(least, withheld_error(best, history, plan)) and Int(best) <= at
+    invariant best is :last_season or least + margin < withheld_error(:last_season, history, plan)
+    invariant every other: Model {
+      if (Int(other) < at or other is :last_season)
+          and is_tried(other, history, plan.season)
+          and not overflowed.has(other) {
+        not (withheld_error(other, history, plan) + margin < least)
+          and (Int(other) >= Int(best) or withheld_error(other, history, plan) != least)
+      }
+    }
+
     if overflowed.has(model) or not models.is_challenger(model, history, plan.season) { continue }
     error = withheld_error(model, history, plan)
-    if error < least { (best, least) = (model, error) }
+    if error + margin < least { (best, least) = (model, error) }
   }
 
   (best, least)
+}
+
+// Errors that are no further apart than this are tied. Two models can reach the same predictions by
+// different sums, which round differently, by around 1e-16 of the largest figure in them.
+fn rounding_margin(history: [F64?]) -> F64 {
+  claim result >= 0.0
+  claim every day in history {
+    if day is some(units) { not (1e-12 * units.abs() > result) }
+  }
+
+  claim result == 0.0 or any day in history { day is some(units) and 1e-12 * units.abs() == result }
+
+  var margin = 0.0
+  for day in history {
+    if day is some(units) and 1e-12 * units.abs() > margin { margin = 1e-12 * units.abs() }
+  }
+
+  margin
+}
+
+proof fn margin_decides(error: F64, other: F64, history: [F64?]) {
+  require demand.is_in_range(history), demand.known_days(history) >= 1
+
+  claim beats(error, other, history) == (error + rounding_margin(history) < other)
+  claim if beats(error, other, history) { error < other }
 }
 
 // It takes two seasons to tell a seasonal pattern from chance.
