@@ -77,14 +77,27 @@ func TestForecastsCannotOverwriteTheSales(t *testing.T) {
 	}
 }
 
-func TestAnOutputWithUnknownValuesIsRefused(t *testing.T) {
-	badModel, badStatus := markedOutput(1, 3), markedOutput(1, 3)
-	badModel.Models[0], badStatus.Statuses[0] = 99, 99
-	for _, out := range []Output{badModel, badStatus} {
-		err := Run(small, make([]float64, 6), make([]bool, 6), out)
-		if err == nil || slices.Max(out.Forecasts) != -1 || out.TypicalErrors[0] != -1 {
-			t.Errorf("got %v, and the output %v", err, out)
-		}
+func TestAMarkForNoModelYetCostsNoForecast(t *testing.T) {
+	const noModelYet = Model(255)
+	sales := []float64{
+		1, 2, 1, 2, 1, 2,
+		0, 0, 0, 0, 0, 3,
+	}
+	outOfStock := make([]bool, len(sales))
+	outOfStock[6] = true
+	out := NewOutput(2, 3)
+	out.Models[1] = noModelYet
+	if err := Run(small, sales, outOfStock, out); err != nil {
+		t.Fatal(err)
+	}
+	want := Output{
+		Forecasts:     []float64{1, 2, 1, 0, 0, 0},
+		TypicalErrors: []float64{0, 0},
+		Models:        []Model{LastSeason, noModelYet},
+		Statuses:      []Status{Written, TooLittleHistory},
+	}
+	if !reflect.DeepEqual(out, want) {
+		t.Errorf("got %v, want %v", out, want)
 	}
 }
 
