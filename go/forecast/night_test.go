@@ -105,6 +105,51 @@ func TestOutOfStockFiguresChangeNothing(t *testing.T) {
 	}
 }
 
+// junkOutput holds drawn bits, which are the same for the same seed.
+func junkOutput(seed int64, rows, horizon int) Output {
+	rng, out := rand.New(rand.NewSource(seed)), NewOutput(rows, horizon)
+	for i := range out.Forecasts {
+		out.Forecasts[i] = math.Float64frombits(rng.Uint64())
+	}
+	for row := range rows {
+		out.TypicalErrors[row] = math.Float64frombits(rng.Uint64())
+		out.Models[row], out.Statuses[row] = Model(rng.Intn(256)), Status(rng.Intn(256))
+	}
+	return out
+}
+
+func areIdentical(a, b Output) bool {
+	sameBits := func(x, y float64) bool { return math.Float64bits(x) == math.Float64bits(y) }
+	return slices.EqualFunc(a.Forecasts, b.Forecasts, sameBits) &&
+		slices.EqualFunc(a.TypicalErrors, b.TypicalErrors, sameBits) &&
+		slices.Equal(a.Models, b.Models) &&
+		slices.Equal(a.Statuses, b.Statuses)
+}
+
+func TestWhatTheOutputHeldChangesNothing(t *testing.T) {
+	const rows = 300
+	shop := sample.New(rows, nightly.Days, 0)
+	shop.Sales[slices.Index(shop.OutOfStock, false)] = math.NaN() // So that both flags occur.
+	clean := run(t, nightly, shop.Sales, shop.OutOfStock)
+	for seed := range int64(20) {
+		out, want := junkOutput(seed, rows, nightly.Horizon), junkOutput(seed, rows, nightly.Horizon)
+		if err := Run(nightly, shop.Sales[1:], shop.OutOfStock, out); err != ErrWrongSize || !areIdentical(out, want) {
+			t.Fatalf("seed %d: a refused call wrote something, or gave %v", seed, err)
+		}
+
+		copy(want.Statuses, clean.Statuses)
+		for row, status := range clean.Statuses {
+			if status == Written {
+				copy(rowOf(want.Forecasts, row, nightly.Horizon), rowOf(clean.Forecasts, row, nightly.Horizon))
+				want.TypicalErrors[row], want.Models[row] = clean.TypicalErrors[row], clean.Models[row]
+			}
+		}
+		if err := Run(nightly, shop.Sales, shop.OutOfStock, out); err != nil || !areIdentical(out, want) {
+			t.Fatalf("seed %d: the output differs from a clean one's, with the error %v", seed, err)
+		}
+	}
+}
+
 func TestCallsAtTheSameTimeAgreeWithOneCall(t *testing.T) {
 	const callers, rows = 8, 200
 	shop := sample.New(callers*rows, nightly.Days, 0)
