@@ -69,7 +69,7 @@ The row's last `Withheld` in-stock days are set aside. Each model is fitted to t
 | `BadSales` | It has enough, but one of them is NaN, infinite or beyond ±1e100 |
 | `Written` | Otherwise. No other row's forecast, error or model is touched |
 
-`Run` returns an error if a setting is out of range, a slice has the wrong length, an output overlaps another slice, or an output already holds a number that is no `Model` or `Status`.
+`Run` returns an error if a setting is out of range, a slice has the wrong length, or the forecasts or errors overlap another slice. It doesn't matter what the outputs held before.
 
 ## What's proved
 These hold for every call, as long as memory doesn't run out. They stop at `run` in forecast.stet, which the Go wrapper calls.
@@ -98,4 +98,4 @@ These hold for every call, as long as memory doesn't run out. They stop at `run`
 - That the recurrences are the published ones. The code is proved to follow recurrences that are written out in its claims, with the weights that best predict each next in-stock day. But the claims share the code's constants: the lists of weights, the 2% fade and the 28 opening days. Tests compare each model with the textbook's form on generated histories, and check how the weights are combined.
 - That rounding stays below the trillionth, and that two smoothing models whose errors differ by less than that go by the table.
 - On the made-up shop of 50,000 products, the error on days that the library never saw is about a quarter less than that of repeating last week. It hasn't been tried on real sales.
-- The Go wrapper, including its refusal of overlapping slices and of unknown models or statuses, and calls from several goroutines at once.
+- The Go wrapper, including its copying of the statuses and the written rows' models to your output, its refusal of overlapping slices, and calls from several goroutines at once.

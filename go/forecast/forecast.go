@@ -102,6 +102,22 @@ var (
 // Run shares the rows among the cores. Several goroutines may call it at once, if they write to
 // different outputs.
 func Run(settings Settings, sales []float64, outOfStock []bool, out Output) error {
+	// The library stops at any number that is no Model or Status, and out may hold one.
+	fresh := out
+	fresh.Models, fresh.Statuses = make([]Model, len(out.Models)), make([]Status, len(out.Statuses))
+	if err := callLibrary(settings, sales, outOfStock, fresh); err != nil {
+		return err
+	}
+	for row, status := range fresh.Statuses {
+		out.Statuses[row] = status
+		if status == Written {
+			out.Models[row] = fresh.Models[row]
+		}
+	}
+	return nil
+}
+
+func callLibrary(settings Settings, sales []float64, outOfStock []bool, out Output) error {
 	// The reason that a call stopped is kept by its thread.
 	runtime.LockOSThread()
 	defer runtime.UnlockOSThread()
