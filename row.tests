@@ -89,7 +89,9 @@ test "six weeks out of stock don't pull the forecast down" {
 type Few = Int where 1 <= it <= 3
 
 test "the winner is the best of the models" (days: List<i8?>, season: Few, withheld: Few) {
-  history = days.map(day => day.map(units => F64(units))) + List.filled(9, some(1.0))
+  // If the steady days come last, last season is perfect on them and no other model can win.
+  (drawn, steady) = (days.map(day => day.map(units => F64(units))), List.filled(9, some(1.0)))
+  history = each(steady + drawn, drawn + steady)
   plan = Plan { season, withheld, horizon: 4 }
   found = made(history, plan)
   baseline = withheld_error(:last_season, history, plan)
@@ -99,7 +101,8 @@ test "the winner is the best of the models" (days: List<i8?>, season: Few, withh
     found.typical_error < baseline
   }
 
-  expect found.typical_error <= withheld_error(each(Model.level, :trend), history, plan)
+  // A rival can lead by a trillionth of the largest figure, which is at most 128.
+  expect found.typical_error <= withheld_error(each(Model.level, :trend), history, plan) + 128e-12
   expect history.has(some(0.0)) or found.model is not :intermittent
   expect season > 1 or found.model is not :season | :trend_season
 }
