@@ -21,3 +21,8 @@ test "a model that overflows in either direction has no forecast" {
   history = List.filled(4, some(each(1e308, -1e308)))
   expect predict(each(Model.all[1..]), history, 2, 3) is none
 }
+
+// The claim about ties takes its order from the type, so it would miss a slip there.
+test "the models are listed in the README's order" {
+  expect Model.all == [:last_season, :level, :trend, :season, :trend_season, :intermittent]
+}
