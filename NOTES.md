@@ -1,9 +1,11 @@
 # Notes
 
 ## Open questions
-- **Should an item that rarely sells be forecast at zero?** If it sold nothing on the withheld days or in the season before them, repeating last season is perfect there. No model can do better, so by the spec the forecast is zero. Withholding more days makes this rarer.
-- **What does a negative figure mean?** It's taken as a day with more returns than sales, and is used as it stands. Only the forecast is held at zero.
-- **How little history is too little?** Fewer in-stock days than the withheld days and two full seasons.
+- **Should a trend carry on while an item is out of stock?** It does, fading as it goes, so it can add up to 49 days' change. Take an item that sells 200 a day, dwindles over five days as its stock runs low, and is then out for 60. About 1 in 40 of those is forecast at zero, with no flag, and so may never be ordered again. A rush before a stock-out can inflate the forecast likewise. The alternative is to hold the trend still on those days, which kept all of those forecasts above 39 a day, but would lag behind an item that's really growing or dying. Meanwhile, mark days of low stock as out of stock.
+- **Should an item that rarely sells be forecast at zero?** If it sold nothing on the withheld days or in the season before them, repeating last season is perfect there. No model can do better, so by the spec the forecast is zero, and so is the typical error. With 28 withheld days, that's about a third of the items that sell once a month. The alternative is to withhold more days for such items, or to exempt them from having to beat last season.
+- **What does a negative figure mean?** It's taken as a day with more returns than sales, and is used as it stands. Only the forecast is held at zero. For items that sell 5 a day, a return of 300 in the last week takes a quarter of the forecasts to zero. The alternative is to count such a day as zero or as unknown.
+- **How little history is too little?** Fewer in-stock days than the withheld days and two full seasons. Their age doesn't matter, so an item that was last in stock two years ago gets a forecast, with no flag. The alternative is to count only recent days.
+- **Should `intermittent` be tried on every row?** Whether it's tried depends on all the row's in-stock days, including the withheld ones. So it isn't tried on an item that sold daily for 600 days and has been rare for 130, which gets another model. Trying it everywhere would let it win by chance on steady sellers.
 
 ## Rules that must always hold
 1. I never get another model in place of "repeat last season" unless it did better on the withheld days, and not just by rounding.
@@ -17,10 +19,8 @@
 ## Other rules
 - If a day of the season was never in stock, `last_season` gives it the mean of the in-stock days, and the seasonal models give it the level.
 - With a season of one day, the two seasonal models aren't tried.
-- A trend carries on through a stock-out, and goes on fading. So an item that was declining when it ran out is forecast lower than it last sold, by at most 49 days of that decline.
 - The forecast begins on the day after the matrix's last, even if the item is out of stock then. It's of demand, supposing that there's stock.
 - A model whose predictions overflow is passed over for that row, with no flag, and the next best is used.
-- Whether `intermittent` is tried depends on all the row's in-stock days, including the withheld ones.
 - The models are judged on their forecasts after those are held at zero.
-- The typical error comes from the same days that chose the winner, so it tends to be a little low.
+- The typical error comes from the same days that chose the winner, so it tends to be a little low: by 5% on the made-up shop.
 - `Days` can be 0, and the other settings have to be at least 1. None can be over 2^56.

@@ -8,7 +8,7 @@ You need Stet, Go 1.22 or later and a C compiler. This builds the library into t
     stet release forecast.stet --lib c -o go/forecast/lib
     cd go && go run ./planner
 
-To use it in your own program, copy go/forecast, with its lib folder, into your module.
+To use it in your own program, copy go/forecast into your module, with its lib folder but without its _test.go files, which need go/sample.
 
 ```go
 package main
@@ -83,7 +83,7 @@ These hold for every call, as long as memory doesn't run out. They stop at `run`
 - Their figures change nothing, and neither do other rows' figures.
 - `last_season` repeats the latest in-stock figure for each day of the season, or the mean of the in-stock days if there's none.
 - `intermittent` is fitted to the in-stock days' figures alone, as if the other days weren't there.
-- The four smoothing models take their opening level and seasonal amounts from in-stock days alone. They learn nothing from any other day, which passes just as a day of the forecast does.
+- The four smoothing models take their opening level and seasonal amounts from in-stock days alone. They learn nothing from any other day, which passes just as a day of the forecast does. So a trend carries on through a stock-out, and a long one can take the forecast to zero (see the first question in NOTES.md).
 
 **What's written**
 - Every forecast and typical error that's written is finite, and not negative.
@@ -95,7 +95,7 @@ These hold for every call, as long as memory doesn't run out. They stop at `run`
 `last_season` is proved never to overflow, but the other models aren't. Their predictions are checked, and one that isn't finite takes that model out of the running for that row.
 
 ## What's only tested
-- That the recurrences are the published ones. The code is proved to follow recurrences that are written out in its claims, with the weights that best predict each next in-stock day. But the claims share the code's constants: the lists of weights, the 2% fade and the 28 opening days. Tests compare each model with the textbook's form on generated histories, and check how the weights are combined.
+- That the recurrences are the published ones. The code is proved to follow recurrences that are written out in its claims, with the weights that best predict each next in-stock day. But the claims share the code's constants: the lists of weights, the 2% fade, the 28 opening days and the order of the models. Tests compare each model with the textbook's form on generated histories, and check how the weights are combined.
 - That rounding stays below the trillionth, and that two smoothing models whose errors differ by less than that go by the table.
 - On the made-up shop of 50,000 products, the error on days that the library never saw is about a quarter less than that of repeating last week. It hasn't been tried on real sales.
 - The Go wrapper, including its copying of the statuses and the written rows' models to your output, its refusal of overlapping slices, and calls from several goroutines at once.
