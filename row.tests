@@ -86,6 +86,51 @@ test "six weeks out of stock don't pull the forecast down" {
   expect made(history, weeks).units.all(units => 17.0 <= units <= 23.0)
 }
 
+const three_days = Plan { ..weeks, horizon: 3 }
+
+// Sells `first` units on the first day, and `step` more on each day after it.
+fn ramp(first: Int, step: Int, days: Size) -> List<F64?> {
+  List.filled_by(days, day => some(F64(first + step * day)))
+}
+
+fn stock_out(days: Size) -> List<F64?> { List.filled(days, none) }
+
+// Returns the model, its typical error and its forecast, to four places.
+fn summary(history: [F64?]) -> Text {
+  found = made(history, three_days)
+  days = found.units.map(units => units.to_fixed(4)).join(" ")
+  "{found.model.name} {found.typical_error.to_fixed(4)}: {days}"
+}
+
+test "a stock-out doesn't run a falling item down to zero" {
+  expect summary(ramp(109, -1, 100) + stock_out(60)) == "trend 4.3829: 9.8689 9.6043 9.3450"
+  expect summary(ramp(109, -1, 100) + stock_out(600)) == "trend 4.3829: 10.1389 10.1389 10.1389"
+}
+
+test "a rising item doesn't grow while it's out of stock" {
+  expect summary(ramp(10, 1, 100) + stock_out(60)) == "trend 4.3829: 109.1311 109.3957 109.6550"
+}
+
+test "a stock-out before the withheld days holds the level in both fits" {
+  history = ramp(10, 1, 40) + stock_out(20) + ramp(50, 1, 60)
+  expect summary(history) == "trend 4.3840: 109.7685 110.6578 111.5293"
+}
+
+test "the withheld days are predicted by the calendar, across a stock-out among them" {
+  history = ramp(10, 1, 80) + stock_out(10) + ramp(100, 1, 20)
+  expect summary(history) == "trend 7.9365: 119.7416 120.6122 121.4653"
+}
+
+test "an out-of-stock day takes its place in the season" {
+  history = List.filled_by(70, day => some(F64(105 - day + 5 * (day % 7)))) + stock_out(10)
+  expect summary(history) == "trend_season 8.4279: 51.8295 55.7334 59.4856"
+}
+
+test "a trend carries on into the forecast, and days before the launch don't affect it" {
+  history = stock_out(each(0, 30)) + ramp(109, -1, 100)
+  expect summary(history) == "trend 4.3829: 9.2315 8.3422 7.4707"
+}
+
 type Few = Int where 1 <= it <= 3
 
 test "the winner is the best of the models" (days: List<i8?>, season: Few, withheld: Few) {
