@@ -122,3 +122,21 @@ test "the lanes agree with the best plain fit" (first: u8, rest: List<u8?>, peri
     fits.all(((other, _)) => error <= other + 1e-6) and are_near(predicted, forecast, 1e-6)
   })
 }
+
+// This looks only at forecasts. The stock-out lasts whole seasons, so that all three of the days
+// that are compared fall on the same day of the season.
+test "a stock-out of any length moves tomorrow's forecast by at most a day's trend" (
+  first: u8,
+  rest: List<u8?>,
+  period: Period,
+  seasons_out: u8,
+) {
+  weights = each(level, trend, season, trend_season)
+  history = [some(F64(first))] + rest.map(day => day.map(units => F64(units)))
+  before = predict(weights, history, period, period + 1)
+  after = predict(weights, history + List<F64?>.filled(period * seasons_out, none), period, 1)
+
+  // A season of the forecast adds at least one day's trend, faded once more than tomorrow's.
+  most_trend = (before[period] - before[0]).abs() / 0.98
+  expect (after[0] - before[0]).abs() <= most_trend + 1e-9
+}

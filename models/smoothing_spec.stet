@@ -130,6 +130,61 @@ spec fn has_lane(fit: Fit, k: Int, lane: Lane) -> Bool {
     and every phase in 0..fit.offsets.size { identical(lane.offsets[phase], fit.offsets[phase][k]) }
 }
 
+// Says that the history ends in a stock-out that begins on day `first`.
+spec fn is_out_from(history: [F64?], first: Int) -> Bool {
+  0 <= first <= history.size and every day in first..history.size { history[day] is none }
+}
+
+// However long a stock-out is, every lane leaves it with the level, the seasonal amounts and the
+// error that it went in with. A fit goes day by day, so this covers one in the middle too.
+pub proof fn a_stock_out_moves_no_level(
+  weights: Family,
+  history: [F64?],
+  first: Size,
+  first_level: F64,
+  first_offsets: [F64],
+) {
+  require first_offsets.size >= 1, is_out_from(history, first)
+
+  claim every k in 0..lanes {
+    before = smooth(weights, history[..first], first_level, first_offsets)
+    after = smooth(weights, history, first_level, first_offsets)
+    identical(after.level[k], before.level[k])
+      and identical(after.squared_error[k], before.squared_error[k])
+      and every phase in 0..first_offsets.size {
+        identical(after.offsets[phase][k], before.offsets[phase][k])
+      }
+  }
+
+  prove every k in 0..lanes {
+    before = lane_after(weights, k, history[..first], first_level, first_offsets)
+    after = lane_after(weights, k, history, first_level, first_offsets)
+    identical(after, Lane { ..before, trend: after.trend })
+  } by {
+    only_the_trend_changes(weights, k, history, first, first_level, first_offsets)
+  }
+}
+
+proof fn only_the_trend_changes(
+  weights: Family,
+  k: Int,
+  history: [F64?],
+  first: Int,
+  first_level: F64,
+  first_offsets: [F64],
+) {
+  require 0 <= k < lanes, first_offsets.size >= 1, is_out_from(history, first)
+
+  spec before = lane_after(weights, k, history[..first], first_level, first_offsets)
+  spec after = lane_after(weights, k, history, first_level, first_offsets)
+  claim identical(after, Lane { ..before, trend: after.trend })
+
+  if first < history.size {
+    earlier = history[..history.size - 1]
+    only_the_trend_changes(weights, k, earlier, first, first_level, first_offsets)
+  }
+}
+
 proof fn other_days_add_nothing(
   history: [F64?],
   season_days: Int,
