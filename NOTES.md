@@ -1,7 +1,6 @@
 # Notes
 
 ## Open questions
-- **Should a trend carry on while an item is out of stock?** It does, fading as it goes, so it can add up to 49 days' change. Take an item that sells 200 a day, dwindles over five days as its stock runs low, and is then out for 60. About 1 in 40 of those is forecast at zero, with no flag, and so may never be ordered again. A rush before a stock-out can inflate the forecast likewise. The alternative is to hold the trend still on those days, which kept all of those forecasts above 39 a day, but would lag behind an item that's really growing or dying. Meanwhile, mark days of low stock as out of stock.
 - **Should an item that rarely sells be forecast at zero?** If it sold nothing on the withheld days or in the season before them, repeating last season is perfect there. No model can do better, so by the spec the forecast is zero, and so is the typical error. With 28 withheld days, that's about a third of the items that sell once a month. The alternative is to withhold more days for such items, or to exempt them from having to beat last season.
 - **What does a negative figure mean?** It's taken as a day with more returns than sales, and is used as it stands. Only the forecast is held at zero. For items that sell 5 a day, a return of 300 in the last week takes a quarter of the forecasts to zero. The alternative is to count such a day as zero or as unknown.
 - **How little history is too little?** Fewer in-stock days than the withheld days and two full seasons. Their age doesn't matter, so an item that was last in stock two years ago gets a forecast, with no flag. The alternative is to count only recent days.
@@ -15,6 +14,7 @@
 5. The forecast, the error and the model's name in a row belong together, and come from that product's sales alone.
 6. A call that's refused writes nothing.
 7. One product's figures never cost me the other products' forecasts.
+8. However long my item is out of stock, those days never move its level, up or down.
 
 ## Other rules
 - If a day of the season was never in stock, `last_season` gives it the mean of the in-stock days, and the seasonal models give it the level.

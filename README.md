@@ -63,6 +63,8 @@ The row's last `Withheld` in-stock days are set aside. Each model is fitted to t
 | `trend_season` | All three |
 | `intermittent` | The chance of a sale times its size (Teunter, Syntetos and Babai). It's tried if at least a quarter of the in-stock days had no sale |
 
+When a smoothing model is fitted, an out-of-stock day leaves its level and seasonal amounts where they are. It still fades the trend by 2%, and takes its place in the season. The withheld days are predicted as one forecast, by the calendar, so there the trend is added on every day, whatever stock-outs lie between them.
+
 | Status | When |
 |-|-|
 | `TooLittleHistory` | The row has fewer than `Withheld + 2*Season` in-stock days |
@@ -83,7 +85,7 @@ These hold for every call, as long as memory doesn't run out. They stop at `run`
 - Their figures change nothing, and neither do other rows' figures.
 - `last_season` repeats the latest in-stock figure for each day of the season, or the mean of the in-stock days if there's none.
 - `intermittent` is fitted to the in-stock days' figures alone, as if the other days weren't there.
-- The four smoothing models take their opening level and seasonal amounts from in-stock days alone. They learn nothing from any other day, which passes just as a day of the forecast does. So a trend carries on through a stock-out, and a long one can take the forecast to zero (see the first question in NOTES.md).
+- The four smoothing models take their opening level and seasonal amounts from in-stock days alone. In a fit, a stock-out of any length leaves the level and the seasonal amounts exactly as they were. Each of its days only fades the trend, and takes its place in the season.
 
 **What's written**
 - Every forecast and typical error that's written is finite, and not negative.

@@ -46,7 +46,7 @@ fn family(levels: [F64], trend_shares: [F64], seasons: [F64]) -> Family {
 }
 
 // A trend fades by this much a day, so it never adds more than 49 days' growth, however long the
-// horizon or a stock-out is.
+// horizon is.
 const damping = 0.98
 
 // The level starts at the mean of this many known days.
@@ -137,7 +137,8 @@ fn opening_level(history: [F64?], offsets: [F64]) -> F64 {
   total / F64(count)
 }
 
-// An unknown day teaches nothing, so the level just follows its trend across it.
+// An unknown day fades the trend and takes its place in the season, but doesn't move the level,
+// since nobody saw whether the trend went on.
 simd fn smooth(weights: Family, history: [F64?], first_level: F64, first_offsets: [F64]) -> Fit {
   require first_offsets.size >= 1
 
@@ -155,14 +156,12 @@ simd fn smooth(weights: Family, history: [F64?], first_level: F64, first_offsets
       has_lane(fit, k, lane_after(weights, k, history[..at], first_level, first_offsets))
     }
 
-    for k in 0..lanes {
-      trends[k] *= damping
-      levels[k] += trends[k]
-    }
+    for k in 0..lanes { trends[k] *= damping }
 
     if day is some(units) {
       var today = offsets[phase]
       for k in 0..lanes {
+        levels[k] += trends[k]
         miss = units - today[k] - levels[k]
         squared_error[k] += miss * miss
         levels[k] += weights.level[k] * miss

@@ -61,8 +61,8 @@ test "the season keeps its place when the history isn't whole seasons" {
   )
 }
 
-// The textbook's recurrences, in their weighted-average form, for one choice of weights.
-// Returns the squared error and the forecast.
+// The textbook's recurrences, in their weighted-average form, for one choice of weights. They skip
+// an out-of-stock day, which only fades the trend. Returns the squared error and the forecast.
 fn plain_fit(
   history: [F64?],
   period: Size,
@@ -86,9 +86,14 @@ fn plain_fit(
   var l = plain_mean(known.first_items(28).map(((day, units)) => units - s[day % period]))
   var b = 0.0, error = 0.0, forecast = List<F64>()
   for day in 0..history.size + horizon {
+    if day < history.size and history[day] is none {
+      b *= 0.98
+      continue
+    }
+
     base = l + 0.98 * b
     expected = base + s[day % period]
-    y = if day < history.size { history[day] else expected } else { expected }
+    y = if history.get(day) is some(some(units)) { units } else { expected }
     if day >= history.size { forecast.push(expected) }
     error += (y - expected).powi(2)
     next = alpha * (y - s[day % period]) + (1.0 - alpha) * base

@@ -42,7 +42,7 @@ spec fn fitted(weights: Family, k: Int, history: [F64?], season_days: Int) -> La
   lane_after(weights, k, history, level_of(history, offsets), offsets)
 }
 
-// Where one lane stands after the history. Every day passes, and only a known one is learned from.
+// Where one lane stands after the history. An unknown day only fades its trend.
 spec fn lane_after(
   weights: Family,
   k: Int,
@@ -57,9 +57,10 @@ spec fn lane_after(
   last = history.last()
     else return Lane { level: first_level, trend: 0.0, offsets: first_offsets, squared_error: 0.0 }
   day = history.size - 1
-  lane = a_day_later(lane_after(weights, k, history[..day], first_level, first_offsets))
-  units = last else return lane
+  before = lane_after(weights, k, history[..day], first_level, first_offsets)
+  units = last else return Lane { ..before, trend: before.trend * damping }
 
+  lane = a_day_later(before)
   phase = day % first_offsets.size
   miss = units - lane.offsets[phase] - lane.level
   Lane {
