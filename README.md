@@ -51,6 +51,10 @@ too_little_history
 
 For daily sales, start with `Season: 7, Withheld: 28`. Mark the days before a product was launched as out of stock, or they count as days when nobody wanted it.
 
+Two things can give you a forecast of zero, with no flag, for an item that people still want:
+- **It rarely sells.** An item that sold nothing on the withheld days or in the season before them is forecast at zero, since nothing can beat last season there. More withheld days help such items.
+- **It had a large return.** A negative figure is a day of net returns, and is used as it stands. One large return can take a forecast to zero, so it's better to pass sales before returns.
+
 ## How a row is forecast
 The row's last `Withheld` in-stock days are set aside. Each model is fitted to the days before them, and predicts them all from there. Its *typical error* is the root mean square of its misses, in units a day. The model with the least error is fitted again to the whole row, and gives the forecast. A tie goes to the model that's higher in this table. So that rounding can't break one, errors are tied if they differ by no more than a trillionth of the row's largest in-stock figure.
 
@@ -61,13 +65,13 @@ The row's last `Withheld` in-stock days are set aside. Each model is fitted to t
 | `trend` | A level, and a trend that fades by 2% a day |
 | `season` | A level, plus an amount for each day of the season |
 | `trend_season` | All three |
-| `intermittent` | The chance of a sale times its size (Teunter, Syntetos and Babai). It's tried if at least a quarter of the in-stock days had no sale |
+| `intermittent` | The chance of a sale times its size (Teunter, Syntetos and Babai). It's tried if at least a quarter of all the row's in-stock days had no sale |
 
 When a smoothing model is fitted, an out-of-stock day leaves its level and seasonal amounts where they are. It still fades the trend by 2%, and takes its place in the season. The withheld days are predicted as one forecast, by the calendar, so there the trend is added on every day, whatever stock-outs lie between them.
 
 | Status | When |
 |-|-|
-| `TooLittleHistory` | The row has fewer than `Withheld + 2*Season` in-stock days |
+| `TooLittleHistory` | The row has fewer than `Withheld + 2*Season` in-stock days, however old they are |
 | `BadSales` | It has enough, but one of them is NaN, infinite or beyond ±1e100 |
 | `Written` | Otherwise. No other row's forecast, error or model is touched |
 
@@ -98,6 +102,7 @@ These hold for every call, as long as memory doesn't run out. They stop at `run`
 
 ## What's only tested
 - That the recurrences are the published ones. The code is proved to follow recurrences that are written out in its claims, with the weights that best predict each next in-stock day. But the claims share the code's constants: the lists of weights, the 2% fade, the 28 opening days and the order of the models. Tests compare each model with the textbook's form on generated histories, and check how the weights are combined.
+- The two ways to a forecast of zero that are described under "Running it".
 - That rounding stays below the trillionth, and that two smoothing models whose errors differ by less than that go by the table.
 - On the made-up shop of 50,000 products, the error on days that the library never saw is about a quarter less than that of repeating last week. It hasn't been tried on real sales.
 - The Go wrapper, including its copying of the statuses and the written rows' models to your output, its refusal of overlapping slices, and calls from several goroutines at once.

@@ -131,6 +131,29 @@ test "a trend carries on into the forecast, and days before the launch don't aff
   expect summary(history) == "trend 4.3829: 9.2315 8.3422 7.4707"
 }
 
+test "an item that sold nothing lately is forecast at zero, and more withheld days help it" {
+  // It sells every tenth day, until the last five weeks.
+  history = List.filled_by(210, day => some(if day % 10 == 4 and day < 175 { 5.0 } else { 0.0 }))
+  expect made(history, weeks)
+    == Forecast { model: :last_season, typical_error: 0.0, units: [0.0; 14] }
+  expect made(history, Plan { ..weeks, withheld: 84 }).units.any(units => units > 0.0)
+}
+
+test "a day that was out of stock all through the quiet weeks keeps its older sale" {
+  history = List.filled_by(70, day => {
+    if day % 7 != 0 { some(0.0) } else if day < 35 { some(5.0) } else { none }
+  })
+
+  expect summary(history) == "last_season 0.0000: 5.0000 0.0000 0.0000"
+}
+
+test "one large return is used as it stands, and can take the forecast to zero" {
+  var history = noisy(_ => 5.0)
+  expect made(history, weeks).units.all(units => units > 2.0)
+  history[209] = -3000.0
+  expect made(history, weeks).units.all(units => units == 0.0)
+}
+
 type Few = Int where 1 <= it <= 3
 
 test "the winner is the best of the models" (days: List<i8?>, season: Few, withheld: Few) {
