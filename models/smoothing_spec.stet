@@ -161,28 +161,6 @@ pub proof fn a_stock_out_moves_no_level(
     before = lane_after(weights, k, history[..first], first_level, first_offsets)
     after = lane_after(weights, k, history, first_level, first_offsets)
     identical(after, Lane { ..before, trend: after.trend })
-  } by {
-    only_the_trend_changes(weights, k, history, first, first_level, first_offsets)
-  }
-}
-
-proof fn only_the_trend_changes(
-  weights: Family,
-  k: Int,
-  history: [F64?],
-  first: Int,
-  first_level: F64,
-  first_offsets: [F64],
-) {
-  require 0 <= k < lanes, first_offsets.size >= 1, is_out_from(history, first)
-
-  spec before = lane_after(weights, k, history[..first], first_level, first_offsets)
-  spec after = lane_after(weights, k, history, first_level, first_offsets)
-  claim identical(after, Lane { ..before, trend: after.trend })
-
-  if first < history.size {
-    earlier = history[..history.size - 1]
-    only_the_trend_changes(weights, k, earlier, first, first_level, first_offsets)
   }
 }
 
