@@ -7,21 +7,29 @@ None.
 1. I never get another model in place of "repeat last season" unless it did better on the withheld days, and not just by rounding.
 2. A day when my item was out of stock never counts as a day when nobody wanted it. Whatever figure I pass for that day changes nothing.
 3. No forecast or typical error is negative, infinite or NaN.
-4. A row with too little history is flagged, and its forecast, error and model stay as I passed them. A row with enough good history gets a forecast.
-5. The forecast, the error and the model's name in a row belong together, and come from that product's sales alone.
+4. A row with too little history is flagged, and its forecast, error, model, lifts and counts stay as I passed them. A row with enough good history, and no mark above my number of kinds, gets a forecast.
+5. The forecast, the error, the model's name and the lifts in a row belong together, and come from that product's sales and marks alone.
 6. A call that's refused writes nothing.
-7. One product's figures never cost me the other products' forecasts.
+7. One product's figures or marks never cost me the other products' forecasts.
 8. However long my item is out of stock, those days never move its level, up or down.
+9. No good figure on a marked day changes my model, my typical error or my forecast for an unmarked day.
+10. Planning an event of one of my kinds for a coming day changes that day's forecast, and nothing else.
+11. Running out of stock during a promotion never counts against its lift, whatever figure I pass for those days.
 
 ## Other rules
-- An item that sold nothing on the withheld days or in the season before them is forecast at zero, since nothing can beat last season there. If it was out of stock on a day of that season, `last_season` takes that day from an earlier one, so the forecast may be above zero.
+An ordinary day is a past day that's in stock and not marked. The models treat a marked day as out of stock.
+
+- An item that sold nothing on the withheld days or in the season before them is forecast at zero, since nothing can beat last season there. If it was out of stock or marked on a day of that season, `last_season` takes that day from an earlier one, so the forecast may be above zero.
 - A negative figure is a day of net returns, and is used as it stands.
-- Too little history is fewer in-stock days than the withheld days and two seasons, however old they are.
-- `intermittent` is tried when a quarter or more of all the row's in-stock days had no sale, counting the withheld ones.
-- If a day of the season was never in stock, `last_season` gives it the mean of the in-stock days, and the seasonal models give it the level.
+- Too little history is fewer ordinary days than the withheld days and two seasons, however old they are.
+- `intermittent` is tried when a quarter or more of all the row's ordinary days had no sale, counting the withheld ones.
+- If a day of the season was never ordinary, `last_season` gives it the mean of the ordinary days, and the seasonal models give it the level.
 - With a season of one day, the two seasonal models aren't tried.
 - The forecast begins on the day after the matrix's last, even if the item is out of stock then. It's of demand, supposing that there's stock.
 - A model whose predictions overflow is passed over for that row, with no flag, and the next best is used.
 - The models are judged on their forecasts after those are held at zero.
 - The typical error comes from the same days that chose the winner, so it tends to be a little low: by 5% on the made-up shop.
-- `Days` can be 0, and the other settings have to be at least 1. None can be over 2^56.
+- `Days` can be 0, and the other settings have to be at least 1. None can be over 2^56. The number of kinds is from 0 to 255.
+- With 0 kinds, any marks or room for lifts are a wrong size, even if the marks are all 0.
+- A marked day whose own usual figure is zero or less still counts toward its lift. Only the kind's total has to be above zero.
+- A lift multiplies, so a planned event leaves an ordinary forecast of zero at zero.
