@@ -1,0 +1,73 @@
+// Learns how many times its usual sales a product sells on each kind of event.
+
+pub type Kinds = Int where 0 <= it <= 255
+
+// `days` is how many marked days the factor rests on.
+pub data Lift { factor: F64, days: Int }
+
+const max_factor = 100.0
+
+// A usual figure is the mean of up to this many ordinary days on each side.
+const days_each_side = 4
+
+// Usual figures are added up in 840ths of a unit, since every number of days from 1 to 8 divides
+// that. Whole sales and returns that cancel then total exactly zero. Rounded means could leave a
+// speck above zero, which would give the largest lift in place of none.
+const parts_in_a_unit = 840
+
+// The totals of one kind's days.
+data Tally { sold: F64 = 0.0, usual_parts: F64 = 0.0, days: Int = 0 }
+
+// Returns a lift for each kind, from kind 1 on. There's a mark for each day of the history.
+pub fn learn(history: [F64?], marks: [u8], kinds: Kinds, season: Size) -> List<Lift> {
+  require season >= 1, marks.size == history.size
+  proved require every mark in marks { mark <= kinds }
+
+  // A search outward from each marked day would take quadratic time over a long event. So this
+  // keeps its place among the ordinary figures of each day of the season.
+  figures = ordinary_figures_by_phase(history, marks, season)
+  var passed = List.filled(season, 0), tallies = List.filled(kinds, Tally {})
+  for day, mark in marks {
+    sold = history[day] else continue
+    phase = day % season
+    if mark == 0 {
+      passed[phase] += 1
+    } else {
+      tallies[mark - 1].add(sold, nearest(figures[phase], passed[phase]))
+    }
+  }
+
+  tallies.map(tally => tally.lift())
+}
+
+fn ordinary_figures_by_phase(history: [F64?], marks: [u8], season: Size) -> List<List<F64>> {
+  require season >= 1, marks.size == history.size
+
+  var figures = List.filled(season, List<F64>())
+  for day, mark in marks {
+    if mark == 0 and history[day] is some(units) { figures[day % season].push(units) }
+  }
+
+  figures
+}
+
+// Returns the figures on both sides of a marked day that comes after `passed` of them.
+fn nearest(figures: [F64], passed: Int) -> [F64] {
+  require 0 <= passed <= figures.size
+
+  figures[max(passed - days_each_side, 0)..min(passed + days_each_side, figures.size)]
+}
+
+// A day that has no ordinary days to be compared with is left out.
+fn Tally.add(edit self, sold: F64, nearby: [F64]) {
+  if nearby.is_empty() { return }
+  @sold += sold
+  @usual_parts += nearby.sum() * F64(parts_in_a_unit / nearby.size)
+  @days += 1
+}
+
+fn Tally.lift(self) -> Lift {
+  if @usual_parts <= 0.0 { return Lift { factor: 1.0, days: 0 } }
+  ratio = @sold * F64(parts_in_a_unit) / @usual_parts
+  Lift { factor: if ratio > 0.0 { min(ratio, max_factor) } else { 0.0 }, days: @days }
+}
