@@ -12,6 +12,9 @@ pub fn marks_in_a_row(kinds: Kinds, days: Size, plan: Plan) -> Int {
   if kinds == 0 { 0 } else { days + plan.horizon }
 }
 
+// A row without marks has no events.
+pub spec fn mark_on(marks: [u8], day: Int) -> Int { marks.get(day) else 0 }
+
 pub fn forecast(history: [F64?], marks: [u8], kinds: Kinds, plan: Plan) -> Outcome {
   require marks.size == marks_in_a_row(kinds, history.size, plan)
 

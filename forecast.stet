@@ -4,8 +4,10 @@ must only panic explicitly
 
 import parallel
 import ./demand
+import ./events { Outcome }
+import ./lifts { Kinds }
 import ./models { Model }
-import ./row { Days, Outcome, Plan }
+import ./row { Days, Plan }
 
 // Each is a number of days.
 pub data Settings {
@@ -19,33 +21,46 @@ pub data Settings {
   horizon: Int,
 }
 
-// `written` isn't first, so that a zeroed status is never taken for a forecast.
-pub type Status = too_little_history | bad_sales | written
+// `written` isn't first, so that a zeroed status is never taken for a forecast. Callers may have
+// saved these as numbers, so a new one goes last.
+pub type Status = too_little_history | bad_sales | written | bad_events
 
 pub type Refusal = bad_settings | wrong_size
 
 // Forecasts as many rows as there are statuses. The matrices are stored row after row, with the
-// oldest day first. A row whose status isn't `written` keeps its forecast, error and model.
+// oldest day first. A row whose status isn't `written` keeps its other outputs.
+//
+// A row has a mark for each past day and then each forecast day, or none if there are no kinds. It
+// has a lift's factor for each kind, and the number of days that it rests on.
 export fn run(
   settings: Settings,
   sales: [F64],
   out_of_stock: [Bool],
+  event_kinds: Int,
+  marks: [u8],
   edit forecasts: [F64],
   edit typical_errors: [F64],
   edit chosen: [Model],
   edit statuses: [Status],
+  edit lift_factors: [F64],
+  edit lift_days: [Int],
 ) fails Refusal {
   spec has_good_settings = 0 <= settings.days <= 1 << 56
     and 1 <= settings.season <= 1 << 56
     and 1 <= settings.withheld <= 1 << 56
     and 1 <= settings.horizon <= 1 << 56
+    and 0 <= event_kinds <= 255
+  spec marks_width = if event_kinds == 0 { 0 } else { settings.days + settings.horizon }
   spec has_good_sizes = sales.size == statuses.size * settings.days
     and out_of_stock.size == sales.size
     and forecasts.size == statuses.size * settings.horizon
     and typical_errors.size == statuses.size
     and chosen.size == statuses.size
+    and marks.size == statuses.size * marks_width
+    and lift_factors.size == statuses.size * event_kinds
+    and lift_days.size == statuses.size * event_kinds
 
-  // No row can fail the night, whatever its figures.
+  // No row can fail the night, whatever its figures and marks.
   claim never panics
   claim terminates
   claim succeeds == (has_good_settings and has_good_sizes)
@@ -54,13 +69,24 @@ export fn run(
       and identical(typical_errors, old typical_errors)
       and chosen == old chosen
       and statuses == old statuses
+      and identical(lift_factors, old lift_factors)
+      and lift_days == old lift_days
   }
 
   // What the planner relies on, in terms of its own slices.
   claim if succeeds {
     every at in 0..statuses.size {
-      in_stock = row_of(out_of_stock, at, settings.days).count(is_out => not is_out)
-      (statuses[at] is :too_little_history) == (in_stock < settings.withheld + 2 * settings.season)
+      has_unknown_kind = any mark in row_of(marks, at, marks_width) { mark > event_kinds }
+      (statuses[at] is :bad_events) == has_unknown_kind
+    }
+  }
+
+  claim if succeeds {
+    every at in 0..statuses.size {
+      is_out = row_of(out_of_stock, at, settings.days)
+      ordinary = ordinary_days(is_out, row_of(marks, at, marks_width))
+      is_short = ordinary < settings.withheld + 2 * settings.season
+      statuses[at] is :bad_events or (statuses[at] is :too_little_history) == is_short
     }
   }
 
@@ -69,7 +95,7 @@ export fn run(
       figures = row_of(sales, at, settings.days)
       is_out = row_of(out_of_stock, at, settings.days)
       is_usable = every day in 0..settings.days { is_out[day] or figures[day].abs() <= 1e100 }
-      statuses[at] is :too_little_history or (statuses[at] is :written) == is_usable
+      statuses[at] is :bad_events | :too_little_history or (statuses[at] is :written) == is_usable
     }
   }
 
@@ -89,24 +115,39 @@ export fn run(
     }
   }
 
-  // Each row is forecast from its own sales by the caller's settings. Its outcome goes into that
-  // row's places, and a flagged row's are left alone.
+  claim if succeeds {
+    every at in 0..statuses.size {
+      if statuses[at] is :written {
+        every factor in row_of(lift_factors, at, event_kinds) { 0.0 <= factor <= 100.0 }
+      }
+    }
+  }
+
+  // Each row is forecast from its own sales and marks by the caller's settings. Its outcome goes
+  // into that row's places, and a flagged row's are left alone.
   claim if succeeds {
     plan = Plan { season: settings.season, withheld: settings.withheld, horizon: settings.horizon }
     every at in 0..statuses.size {
       figures = row_of(sales, at, settings.days)
       is_out = row_of(out_of_stock, at, settings.days)
-      outcome = row.forecast(demand.from_sales(figures, is_out), plan)
+      own_marks = row_of(marks, at, marks_width)
+      outcome = events.forecast(demand.from_sales(figures, is_out), own_marks, event_kinds, plan)
       units = row_of(forecasts, at, plan.horizon)
-      (statuses[at] is :written) == (outcome is :made(_))
-        and if outcome is :made(made) {
+      factors = row_of(lift_factors, at, event_kinds)
+      counts = row_of(lift_days, at, event_kinds)
+      (statuses[at] is :written) == (outcome is :made(_, _))
+        and if outcome is :made(made, learned) {
           identical(units, made.units)
             and identical(typical_errors[at], made.typical_error)
             and chosen[at] == made.model
+            and identical(factors, learned.map(lift => lift.factor))
+            and counts == learned.map(lift => lift.days)
         } else {
           identical(units, row_of(old forecasts, at, plan.horizon))
             and identical(typical_errors[at], (old typical_errors)[at])
             and chosen[at] == (old chosen)[at]
+            and identical(factors, row_of(old lift_factors, at, event_kinds))
+            and counts == row_of(old lift_days, at, event_kinds)
         }
     }
   }
@@ -114,18 +155,27 @@ export fn run(
   rows = statuses.size
   days = Size.of(settings.days) else fail :bad_settings
   plan = plan_of(settings) else fail :bad_settings
+  kinds = Kinds.of(event_kinds) else fail :bad_settings
   if not is_matrix(sales.size, rows, days) or out_of_stock.size != sales.size { fail :wrong_size }
   if not is_matrix(forecasts.size, rows, plan.horizon) { fail :wrong_size }
   if typical_errors.size != rows or chosen.size != rows { fail :wrong_size }
+  if not is_matrix(marks.size, rows, events.marks_in_a_row(kinds, days, plan)) { fail :wrong_size }
+  if not is_matrix(lift_factors.size, rows, kinds) { fail :wrong_size }
+  if not is_matrix(lift_days.size, rows, kinds) { fail :wrong_size }
 
   // Every row is worked out before any is written, so a call that's stopped writes nothing.
-  outcomes = parallel.filled_by(rows, at => forecast_row(sales, out_of_stock, at, days, plan))
+  outcomes = parallel.filled_by(rows, at => {
+    forecast_row(sales, out_of_stock, marks, at, days, kinds, plan)
+  })
+
   for at, outcome in outcomes {
     statuses[at] = status_of(outcome)
-    if outcome is :made(made) {
+    if outcome is :made(made, learned) {
       forecasts[at * plan.horizon..(at + 1) * plan.horizon].copy_from(made.units)
       typical_errors[at] = made.typical_error
       chosen[at] = made.model
+      lift_factors[at * kinds..(at + 1) * kinds].copy_from(learned.map(lift => lift.factor))
+      lift_days[at * kinds..(at + 1) * kinds].copy_from(learned.map(lift => lift.days))
     }
   }
 }
@@ -140,13 +190,24 @@ fn plan_of(settings: Settings) -> Plan? {
   }
 }
 
-fn is_matrix(size: Size, rows: Size, width: Size) -> Bool { rows.checked_mul(width) == size }
+fn is_matrix(size: Size, rows: Size, width: Int) -> Bool { rows.checked_mul(width) == size }
 
-fn forecast_row(sales: [F64], out_of_stock: [Bool], at: Size, days: Size, plan: Plan) -> Outcome {
+fn forecast_row(
+  sales: [F64],
+  out_of_stock: [Bool],
+  marks: [u8],
+  at: Size,
+  days: Size,
+  kinds: Kinds,
+  plan: Plan,
+) -> Outcome {
   require out_of_stock.size == sales.size, (at + 1) * days <= sales.size
+  require (at + 1) * events.marks_in_a_row(kinds, days, plan) <= marks.size
 
   (start, end) = (at * days, (at + 1) * days)
-  row.forecast(demand.from_sales(sales[start..end], out_of_stock[start..end]), plan)
+  history = demand.from_sales(sales[start..end], out_of_stock[start..end])
+  width = events.marks_in_a_row(kinds, days, plan)
+  events.forecast(history, marks[at * width..(at + 1) * width], kinds, plan)
 }
 
 // Two matrices get the same outcome for a row if they agree on its in-stock days, whatever they
@@ -155,16 +216,21 @@ pub proof fn only_in_stock_days_count(
   a: [F64],
   b: [F64],
   out_of_stock: [Bool],
+  own_marks: [u8],
   at: Size,
   days: Size,
+  kinds: Kinds,
   plan: Plan,
 ) {
   require a.size == out_of_stock.size, b.size == out_of_stock.size, (at + 1) * days <= a.size
   require every day in at * days..(at + 1) * days { out_of_stock[day] or identical(a[day], b[day]) }
+  require own_marks.size == events.marks_in_a_row(kinds, days, plan)
+
+  spec is_out = row_of(out_of_stock, at, days)
 
   claim identical(
-    row.forecast(demand.from_sales(row_of(a, at, days), row_of(out_of_stock, at, days)), plan),
-    row.forecast(demand.from_sales(row_of(b, at, days), row_of(out_of_stock, at, days)), plan),
+    events.forecast(demand.from_sales(row_of(a, at, days), is_out), own_marks, kinds, plan),
+    events.forecast(demand.from_sales(row_of(b, at, days), is_out), own_marks, kinds, plan),
   )
 }
 
@@ -172,13 +238,19 @@ spec fn row_of<T: Exact>(matrix: [T], at: Int, width: Int) -> [T] {
   matrix[at * width..(at + 1) * width]
 }
 
+spec fn ordinary_days(is_out: [Bool], marks: [u8]) -> Int {
+  range_list(0, is_out.size).count(day => not is_out[day] and events.mark_on(marks, day) == 0)
+}
+
 fn status_of(outcome: Outcome) -> Status {
-  claim (result is :written) == (outcome is :made(_))
+  claim (result is :written) == (outcome is :made(_, _))
+  claim (result is :bad_events) == (outcome is :bad_events)
   claim (result is :bad_sales) == (outcome is :bad_sales)
 
   match outcome {
+    :bad_events => :bad_events
     :too_little_history => :too_little_history
     :bad_sales => :bad_sales
-    :made(_) => :written
+    :made(_, _) => :written
   }
 }

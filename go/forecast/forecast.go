@@ -141,10 +141,14 @@ func callLibrary(settings Settings, sales []float64, outOfStock []bool, out Outp
 		},
 		C.forecast_F64Slice{data: first[C.double](sales), size: size(sales)},
 		C.forecast_BoolSlice{data: first[C.bool](outOfStock), size: size(outOfStock)},
+		0,
+		C.forecast_Bytes{},
 		C.forecast_MutableF64Slice{data: first[C.double](out.Forecasts), size: size(out.Forecasts)},
 		C.forecast_MutableF64Slice{data: first[C.double](out.TypicalErrors), size: size(out.TypicalErrors)},
 		C.forecast_MutableModelSlice{data: first[C.forecast_Model](out.Models), size: size(out.Models)},
 		C.forecast_MutableStatusSlice{data: first[C.forecast_Status](out.Statuses), size: size(out.Statuses)},
+		C.forecast_MutableF64Slice{},
+		C.forecast_MutableIntSlice{},
 		&result,
 	)
 	if ending != C.forecast_RETURNED {
