@@ -15,7 +15,7 @@ pub data Settings {
   days: Int,
   // How often the pattern of sales repeats, such as 7.
   season: Int,
-  // How many of a row's latest in-stock days the models are judged on, such as 28.
+  // How many of a row's latest unmarked in-stock days the models are judged on, such as 28.
   withheld: Int,
   // The width of the forecast matrix.
   horizon: Int,

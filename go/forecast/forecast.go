@@ -1,5 +1,6 @@
 // Package forecast forecasts every row of a sales matrix, by the smoothing model that best predicts
-// that row's withheld days.
+// that row's withheld days. The models see only ordinary days, which are the past days that were in
+// stock and had no event.
 package forecast
 
 // #cgo LDFLAGS: ${SRCDIR}/lib/libforecast.a
@@ -24,7 +25,7 @@ var _ string
 type Settings struct {
 	Days     int // The width of the sales matrix and the mask.
 	Season   int // How often the pattern of sales repeats, such as 7.
-	Withheld int // How many of a row's latest in-stock days the models are judged on, such as 28.
+	Withheld int // How many of a row's latest ordinary days the models are judged on, such as 28.
 	Horizon  int // The width of the forecast matrix.
 }
 
@@ -53,11 +54,13 @@ func (m Model) String() string {
 type Status uint8
 
 const (
-	// TooLittleHistory means that the row has fewer than Withheld + 2*Season in-stock days.
+	// TooLittleHistory means that the row has fewer than Withheld + 2*Season ordinary days.
 	TooLittleHistory Status = C.forecast_Status_too_little_history
 	// BadSales means that an in-stock day's figure is NaN, infinite or beyond ±1e100.
 	BadSales Status = C.forecast_Status_bad_sales
 	Written  Status = C.forecast_Status_written
+	// BadEvents means that one of the row's marks is above the number of kinds.
+	BadEvents Status = C.forecast_Status_bad_events
 )
 
 func (s Status) String() string {
@@ -68,6 +71,8 @@ func (s Status) String() string {
 		return "bad_sales"
 	case Written:
 		return "written"
+	case BadEvents:
+		return "bad_events"
 	}
 	return fmt.Sprintf("Status(%d)", uint8(s))
 }
@@ -91,6 +96,26 @@ func NewOutput(rows, horizon int) Output {
 	}
 }
 
+// Events marks the days of promotions and holidays, past and planned.
+type Events struct {
+	Kinds int // How many kinds of event there are, from 0 to 255.
+	// Marks has Days + Horizon items for each row, or none if Kinds is 0. A day's mark is 0 for no
+	// event, or else the event's kind, counted from 1.
+	Marks []uint8
+}
+
+// Lifts is the caller's memory for what each row learns about each kind of event. A kind's item is
+// at row*Kinds + kind - 1. A row whose status isn't Written keeps the items that it had.
+type Lifts struct {
+	Factors []float64 // What a marked day's ordinary forecast is multiplied by, from 0 to 100.
+	Days    []int64   // How many days the factor rests on. If it's 0, the factor is 1.
+}
+
+// NewLifts makes room for the lifts of that many rows.
+func NewLifts(rows, kinds int) Lifts {
+	return Lifts{Factors: make([]float64, rows*kinds), Days: make([]int64, rows*kinds)}
+}
+
 var (
 	ErrBadSettings = errors.New("forecast: a setting is out of range")
 	ErrWrongSize   = errors.New("forecast: a slice's length doesn't match the rows and the settings")
@@ -102,10 +127,16 @@ var (
 // Run shares the rows among the cores. Several goroutines may call it at once, if they write to
 // different outputs.
 func Run(settings Settings, sales []float64, outOfStock []bool, out Output) error {
+	return RunWithEvents(settings, sales, outOfStock, Events{}, out, Lifts{})
+}
+
+// RunWithEvents is Run for a shop that has promotions or holidays. It forecasts each row without
+// its marked past days, learns the row's lifts from those, and applies them to its planned days.
+func RunWithEvents(settings Settings, sales []float64, outOfStock []bool, events Events, out Output, lifts Lifts) error {
 	// The library stops at any number that is no Model or Status, and out may hold one.
 	fresh := out
 	fresh.Models, fresh.Statuses = make([]Model, len(out.Models)), make([]Status, len(out.Statuses))
-	if err := callLibrary(settings, sales, outOfStock, fresh); err != nil {
+	if err := callLibrary(settings, sales, outOfStock, events, fresh, lifts); err != nil {
 		return err
 	}
 	for row, status := range fresh.Statuses {
@@ -117,7 +148,7 @@ func Run(settings Settings, sales []float64, outOfStock []bool, out Output) erro
 	return nil
 }
 
-func callLibrary(settings Settings, sales []float64, outOfStock []bool, out Output) error {
+func callLibrary(settings Settings, sales []float64, outOfStock []bool, events Events, out Output, lifts Lifts) error {
 	// The reason that a call stopped is kept by its thread.
 	runtime.LockOSThread()
 	defer runtime.UnlockOSThread()
@@ -141,14 +172,14 @@ func callLibrary(settings Settings, sales []float64, outOfStock []bool, out Outp
 		},
 		C.forecast_F64Slice{data: first[C.double](sales), size: size(sales)},
 		C.forecast_BoolSlice{data: first[C.bool](outOfStock), size: size(outOfStock)},
-		0,
-		C.forecast_Bytes{},
+		C.int64_t(events.Kinds),
+		C.forecast_Bytes{data: first[C.uint8_t](events.Marks), size: size(events.Marks)},
 		C.forecast_MutableF64Slice{data: first[C.double](out.Forecasts), size: size(out.Forecasts)},
 		C.forecast_MutableF64Slice{data: first[C.double](out.TypicalErrors), size: size(out.TypicalErrors)},
 		C.forecast_MutableModelSlice{data: first[C.forecast_Model](out.Models), size: size(out.Models)},
 		C.forecast_MutableStatusSlice{data: first[C.forecast_Status](out.Statuses), size: size(out.Statuses)},
-		C.forecast_MutableF64Slice{},
-		C.forecast_MutableIntSlice{},
+		C.forecast_MutableF64Slice{data: first[C.double](lifts.Factors), size: size(lifts.Factors)},
+		C.forecast_MutableIntSlice{data: first[C.int64_t](lifts.Days), size: size(lifts.Days)},
 		&result,
 	)
 	if ending != C.forecast_RETURNED {

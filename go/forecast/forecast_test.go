@@ -122,6 +122,7 @@ func TestStatusNames(t *testing.T) {
 		TooLittleHistory: "too_little_history",
 		BadSales:         "bad_sales",
 		Written:          "written",
+		BadEvents:        "bad_events",
 		Status(99):       "Status(99)",
 	} {
 		if got := status.String(); got != want {
