@@ -90,6 +90,39 @@ func TestAFullNight(t *testing.T) {
 	}
 }
 
+func TestAFullNightWithPromotions(t *testing.T) {
+	const products = 50_000
+	shop := sample.New(products, nightly.Days, nightly.Horizon)
+	events := Events{Kinds: 1, Marks: shop.Promote(nightly.Days, nightly.Horizon)}
+	out, lifts := markedOutput(products, nightly.Horizon), NewLifts(products, events.Kinds)
+	if err := RunWithEvents(nightly, shop.Sales, shop.OutOfStock, events, out, lifts); err != nil {
+		t.Fatal(err)
+	}
+
+	// Apart from the planned days, it's the night that takes the marked days as out of stock.
+	width := nightly.Days + nightly.Horizon
+	for at := range shop.OutOfStock {
+		if events.Marks[at/nightly.Days*width+at%nightly.Days] != 0 {
+			shop.OutOfStock[at] = true
+		}
+	}
+	want := run(t, nightly, shop.Sales, shop.OutOfStock)
+	var bought, wanted float64
+	for at := range want.Forecasts {
+		row, ahead := at/nightly.Horizon, at%nightly.Horizon
+		if want.Statuses[row] == Written && events.Marks[row*width+nightly.Days+ahead] != 0 {
+			want.Forecasts[at] *= lifts.Factors[row]
+			bought, wanted = bought+out.Forecasts[at], wanted+shop.Future[at]
+		}
+	}
+	if !areIdentical(out, want) {
+		t.Error("the output isn't the ordinary forecast times the lifts")
+	}
+	if ratio := bought / wanted; !(0.98 < ratio && ratio < 1.02) {
+		t.Errorf("the planned promotions get %.3f of what they need", ratio)
+	}
+}
+
 func TestOutOfStockFiguresChangeNothing(t *testing.T) {
 	shop := sample.New(300, nightly.Days, 0)
 	want := run(t, nightly, shop.Sales, shop.OutOfStock)

@@ -46,6 +46,27 @@ func New(products, days, horizon int) Shop {
 	return shop
 }
 
+// Promote triples each product's sales one week in eight, in the past and the future. It returns
+// each row's marks for both, which are 1 in those weeks.
+func (shop Shop) Promote(days, horizon int) []uint8 {
+	products := len(shop.Sales) / days
+	marks := make([]uint8, products*(days+horizon))
+	for product := range products {
+		for day := range days + horizon {
+			if (day/7+product)%8 != 0 {
+				continue
+			}
+			marks[product*(days+horizon)+day] = 1
+			if day < days {
+				shop.Sales[product*days+day] *= 3
+			} else {
+				shop.Future[product*horizon+day-days] *= 3
+			}
+		}
+	}
+	return marks
+}
+
 func demand(rng *rand.Rand, product int, mean float64, day int) float64 {
 	switch product % 5 {
 	case 1: // Growing.
