@@ -1,5 +1,7 @@
 // Learns how many times its usual sales a product sells on each kind of event.
 
+part lifts_spec
+
 pub type Kinds = Int where 0 <= it <= 255
 
 // `days` is how many marked days the factor rests on.
@@ -23,17 +25,40 @@ pub fn learn(history: [F64?], marks: [u8], kinds: Kinds, season: Size) -> List<L
   require season >= 1, marks.size == history.size
   proved require every mark in marks { mark <= kinds }
 
+  claim never panics
+  claim terminates
+  claim result.size == kinds
+  claim every at, lift in result {
+    is_lift_of(totals_before(history, marks, season, at + 1, history.size), lift)
+  }
+
+  // Whatever was sold, a lift is in range, and one that rests on no days changes no forecast.
+  claim every lift in result {
+    0.0 <= lift.factor <= 100.0 and (lift.days > 0 or lift.factor == 1.0)
+  }
+
   // A search outward from each marked day would take quadratic time over a long event. So this
   // keeps its place among the ordinary figures of each day of the season.
   figures = ordinary_figures_by_phase(history, marks, season)
   var passed = List.filled(season, 0), tallies = List.filled(kinds, Tally {})
   for day, mark in marks {
+    invariant every other, count in passed {
+      count == ordinary_figures(history, marks, season, other, 0, day).size
+    }
+
+    invariant every at, tally in tallies {
+      tally.has_totals(totals_before(history, marks, season, at + 1, day))
+    }
+
     sold = history[day] else continue
     phase = day % season
+    proof figures_split(history, marks, season, phase, day + 1, history.size)
     if mark == 0 {
       passed[phase] += 1
     } else {
-      tallies[mark - 1].add(sold, nearest(figures[phase], passed[phase]))
+      nearby = nearest(figures[phase], passed[phase])
+      prove identical(nearby, neighbors(history, marks, season, day))
+      tallies[mark - 1].add(sold, nearby)
     }
   }
 
@@ -43,8 +68,17 @@ pub fn learn(history: [F64?], marks: [u8], kinds: Kinds, season: Size) -> List<L
 fn ordinary_figures_by_phase(history: [F64?], marks: [u8], season: Size) -> List<List<F64>> {
   require season >= 1, marks.size == history.size
 
+  claim result.size == season
+  claim every phase, found in result {
+    identical(found, ordinary_figures(history, marks, season, phase, 0, history.size))
+  }
+
   var figures = List.filled(season, List<F64>())
   for day, mark in marks {
+    invariant every phase, found in figures {
+      identical(found, ordinary_figures(history, marks, season, phase, 0, day))
+    }
+
     if mark == 0 and history[day] is some(units) { figures[day % season].push(units) }
   }
 
