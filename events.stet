@@ -18,6 +18,50 @@ pub spec fn mark_on(marks: [u8], day: Int) -> Int { marks.get(day) else 0 }
 pub fn forecast(history: [F64?], marks: [u8], kinds: Kinds, plan: Plan) -> Outcome {
   require marks.size == marks_in_a_row(kinds, history.size, plan)
 
+  spec has_unknown_kind = any mark in marks { mark > kinds }
+  spec is_short = range_list(0, history.size)
+      .count(day => history[day] is not none and mark_on(marks, day) == 0)
+    < plan.withheld + 2 * plan.season
+  spec has_bad_figure = any day in history { day is some(sold) and not (sold.abs() <= 1e100) }
+
+  claim never panics
+  claim terminates
+  claim (result is :bad_events) == has_unknown_kind
+  claim (result is :too_little_history) == (not has_unknown_kind and is_short)
+  claim (result is :bad_sales) == (not has_unknown_kind and not is_short and has_bad_figure)
+  claim if result is :made(made, _) {
+    made.units.size == plan.horizon
+      and every units in made.units { units >= 0.0 and units.is_finite() }
+  }
+
+  claim if result is :made(made, _) { made.typical_error >= 0.0 and made.typical_error.is_finite() }
+  claim if result is :made(_, learned) {
+    learned.size == kinds and every lift in learned { 0.0 <= lift.factor <= 100.0 }
+  }
+
+  // The lifts are learned from the past days.
+  claim if result is :made(_, learned) {
+    every at, lift in learned {
+      past = marks[..history.size]
+      lifts.is_lift_of(lifts.totals_before(history, past, plan.season, at + 1, history.size), lift)
+    }
+  }
+
+  // It's the ordinary forecast, with each marked day multiplied by its own kind's lift.
+  claim if result is :made(made, learned) {
+    ordinary_forecast(history, marks, plan) is :made(ordinary)
+      and made.model == ordinary.model
+      and identical(made.typical_error, ordinary.typical_error)
+      and every ahead, units in ordinary.units {
+        kind = mark_on(marks, history.size + ahead)
+        if kind == 0 {
+          identical(made.units[ahead], units)
+        } else {
+          identical(made.units[ahead], min(units * learned[kind - 1].factor, F64.max_value()))
+        }
+      }
+  }
+
   if marks.any(mark => mark > kinds) { return :bad_events }
   ordinary = match ordinary_forecast(history, marks, plan) {
     :too_little_history => return :too_little_history
@@ -49,6 +93,12 @@ fn ordinary_forecast(history: [F64?], marks: [u8], plan: Plan) -> row.Outcome {
 
 fn lifted(units: F64, mark: u8, learned: [Lift]) -> F64 {
   require mark <= learned.size
+
+  claim if units >= 0.0
+      and units.is_finite()
+      and every lift in learned { 0.0 <= lift.factor <= 100.0 } {
+    result >= 0.0 and result.is_finite()
+  }
 
   if mark == 0 { units } else { min(units * learned[mark - 1].factor, F64.max_value()) }
 }
