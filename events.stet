@@ -5,6 +5,8 @@ import ./demand
 import ./lifts { Kinds, Lift }
 import ./row { Forecast, Plan }
 
+part events_rules
+
 pub type Outcome = bad_events | too_little_history | bad_sales | made(Forecast, List<Lift>)
 
 // A row has a mark for each past day and then each forecast day, unless there are no kinds.

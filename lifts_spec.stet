@@ -88,3 +88,46 @@ proof fn figures_split(
       + ordinary_figures(history, marks, season, phase, middle, end),
   )
 }
+
+pub proof fn totals_ignore_unknown_days(
+  history: [F64?],
+  a: [u8],
+  b: [u8],
+  season: Int,
+  kind: Int,
+  end: Int,
+) {
+  require season >= 1, a.size == history.size, b.size == history.size, 0 <= end <= history.size
+  require every day, units in history { units is none or a[day] == b[day] }
+
+  claim identical(
+    totals_before(history, a, season, kind, end),
+    totals_before(history, b, season, kind, end),
+  )
+
+  if end > 0 {
+    day = end - 1
+    totals_ignore_unknown_days(history, a, b, season, kind, day)
+    figures_ignore_unknown_days(history, a, b, season, day % season, 0, day)
+    figures_ignore_unknown_days(history, a, b, season, day % season, end, history.size)
+  }
+}
+
+proof fn figures_ignore_unknown_days(
+  history: [F64?],
+  a: [u8],
+  b: [u8],
+  season: Int,
+  phase: Int,
+  start: Int,
+  end: Int,
+) {
+  require season >= 1, a.size == history.size, b.size == history.size
+  require 0 <= start <= end <= history.size
+  require every day, units in history { units is none or a[day] == b[day] }
+
+  claim identical(
+    ordinary_figures(history, a, season, phase, start, end),
+    ordinary_figures(history, b, season, phase, start, end),
+  )
+}
