@@ -1,6 +1,6 @@
 # forecast
 
-Forecasts every row of a sales matrix, for a stock planner written in Go. It fits several exponential smoothing models to each row, keeps the one that best predicts that row's withheld days, and writes its forecast, its typical error and its name. Two years of 50,000 products take about half a second on four cores.
+Forecasts every row of a sales matrix, for a stock planner written in Go. It fits several exponential smoothing models to each row, keeps the one that best predicts that row's withheld days, and writes its forecast, its typical error and its name. It can allow for promotions and holidays, past and planned. Two years of 50,000 products take about a second on four cores, or a little less without events.
 
 ## Running it
 You need Stet, Go 1.22 or later and a C compiler. This builds the library into the Go package, and runs a small planner on a made-up shop:
@@ -55,7 +55,41 @@ Two things can give you a forecast of zero, with no flag, for an item that peopl
 - **It rarely sells.** An item that sold nothing on the withheld days or in the season before them is forecast at zero, since nothing can beat last season there. More withheld days help such items.
 - **It had a large return.** A negative figure is a day of net returns, and is used as it stands. One large return can take a forecast to zero, so it's better to pass sales before returns.
 
+## Promotions and holidays
+`RunWithEvents` also takes a number of kinds of event, from 0 to 255, and a matrix of marks. Each row has a mark for each past day and then each forecast day: 0 for no event, or else the event's kind, counted from 1. With 0 kinds there are no marks and no room for lifts, which is what `Run` passes.
+
+```go
+const promotion, holiday = 1, 2
+settings := forecast.Settings{Days: 8, Season: 2, Withheld: 2, Horizon: 3}
+sales := []float64{4, 9, 4, 9, 4, 9, 12, 27}
+events := forecast.Events{Kinds: 2, Marks: []uint8{
+	0, 0, 0, 0, 0, 0, promotion, promotion, // The past days.
+	0, promotion, holiday, // The forecast days.
+}}
+out, lifts := forecast.NewOutput(1, settings.Horizon), forecast.NewLifts(1, events.Kinds)
+if err := forecast.RunWithEvents(settings, sales, make([]bool, 8), events, out, lifts); err != nil {
+	log.Fatal(err)
+}
+fmt.Println(out.Statuses[0], out.Forecasts, lifts.Factors, lifts.Days)
+```
+```text
+written [4 27 4] [3 1] [2 0]
+```
+
+The promotion's lift is 3, and rests on 2 days. The holiday's rests on 0 days, which tells you that the planned holiday isn't allowed for.
+
+An *ordinary day* is a past day that's in stock and marked 0. The *ordinary forecast* is what the row would get if its marked past days were out of stock. A forecast day marked 0 gets that. Any other gets that times its kind's lift, or the largest finite number if that overflows. Each product learns its own lifts:
+- A marked in-stock day's *usual figure* is one mean, over the nearest four ordinary days before it and the nearest four after it that fall on the same day of the season, however far away. A side with fewer gives what it has. A day with none on either side is left out.
+- A kind's *lift* is the total sold on its in-stock days that aren't left out, divided by the total of their usual figures, and held between 0 and 100.
+- If there's no such day, or their usual figures total zero or less, the lift is 1, and rests on 0 days.
+
+**The typical error is for ordinary days.** It doesn't say how far off a marked day's forecast may be.
+
+**Don't mark something that happens every season,** such as a market every Saturday. The models learn that by themselves. Marking it hides those days from them, and leaves no ordinary Saturday to learn a lift from.
+
 ## How a row is forecast
+This is the ordinary forecast, so a marked day counts as out of stock here.
+
 The row's last `Withheld` in-stock days are set aside. Each model is fitted to the days before them, and predicts them all from there. Its *typical error* is the root mean square of its misses, in units a day. The model with the least error is fitted again to the whole row, and gives the forecast. A tie goes to the model that's higher in this table. So that rounding can't break one, errors are tied if they differ by no more than a trillionth of the row's largest in-stock figure.
 
 | Model | What it forecasts |
@@ -69,16 +103,20 @@ The row's last `Withheld` in-stock days are set aside. Each model is fitted to t
 
 When a smoothing model is fitted, an out-of-stock day leaves its level and seasonal amounts where they are. It still fades the trend by 2%, and takes its place in the season. The withheld days are predicted as one forecast, by the calendar, so there the trend is added on every day, whatever stock-outs lie between them.
 
+## Flags and refusals
+A row's status is the first of these that applies.
+
 | Status | When |
 |-|-|
-| `TooLittleHistory` | The row has fewer than `Withheld + 2*Season` in-stock days, however old they are |
-| `BadSales` | It has enough, but one of them is NaN, infinite or beyond ±1e100 |
-| `Written` | Otherwise. No other row's forecast, error or model is touched |
+| `BadEvents` | Any of its marks, in stock or not, is above the number of kinds |
+| `TooLittleHistory` | It has fewer than `Withheld + 2*Season` ordinary days, however old they are |
+| `BadSales` | An in-stock day's figure, marked or not, is NaN, infinite or beyond ±1e100 |
+| `Written` | Otherwise. No other row's forecast, error, model, lifts or counts are touched |
 
-`Run` returns an error if a setting is out of range, a slice has the wrong length, or the forecasts or errors overlap another slice. It doesn't matter what the outputs held before.
+A call returns an error if a setting or the number of kinds is out of range, a slice has the wrong length, or the forecasts, errors, lifts or counts overlap an input or each other. It doesn't matter what the outputs held before.
 
 ## What's proved
-These hold for every call, as long as memory doesn't run out. They stop at `run` in forecast.stet, which the Go wrapper calls.
+These hold for every call, as long as memory doesn't run out. They stop at `run` in forecast.stet, which the Go wrapper calls. The first two lists are about the ordinary forecast, in which a marked day counts as out of stock.
 
 **The choice of a model**
 - A model is chosen over repeating last season only if its error on the withheld days is less, by more than that trillionth.
@@ -86,16 +124,23 @@ These hold for every call, as long as memory doesn't run out. They stop at `run`
 - That error is the root mean square miss on just the last `Withheld` in-stock days, each against its own day's prediction. The predictions are made from the earlier days, and don't depend on the withheld figures.
 
 **Out-of-stock days**
-- Their figures change nothing, and neither do other rows' figures.
 - `last_season` repeats the latest in-stock figure for each day of the season, or the mean of the in-stock days if there's none.
 - `intermittent` is fitted to the in-stock days' figures alone, as if the other days weren't there.
 - The four smoothing models take their opening level and seasonal amounts from in-stock days alone. In a fit, a stock-out of any length leaves the level and the seasonal amounts exactly as they were. Each of its days only fades the trend, and takes its place in the season.
 
+**Promotions and holidays**
+- The ordinary forecast is exactly what the row would get with its marked past days out of stock. The model and the typical error are its own, and each marked forecast day is multiplied by its own kind's lift.
+- No good figure on a marked day changes the model, the typical error or an unmarked day's forecast.
+- Planning an event of one of your kinds changes nothing but that day's forecast.
+- Running out of stock never counts against a lift. The lifts and counts are the same as if the out-of-stock days weren't marked.
+- Each lift and its count are worked out from just the days that are described above, in floating point. A lift is between 0 and 100, and it's 1 if it rests on 0 days.
+
 **What's written**
+- The figures of out-of-stock days change nothing, and neither do other rows' figures or marks.
 - Every forecast and typical error that's written is finite, and not negative.
-- A row is flagged exactly when the table of statuses says, and then keeps its forecast, error and model. Every other row gets the forecast and the error of the model that it names, from its own sales and the caller's settings.
+- A row is flagged exactly when the table of statuses says, and then keeps its forecast, error, model, lifts and counts. Every other row's ordinary forecast and error are those of the model that it names, from its own sales and marks and the caller's settings.
 - A call is refused for its settings or lengths exactly when they're wrong, and then writes nothing.
-- Every call ends, and none panics, so no row's figures can fail the night.
+- Every call ends, and none panics, so no row's figures or marks can fail the night.
 
 ## What's checked on every call
 `last_season` is proved never to overflow, but the other models aren't. Their predictions are checked, and one that isn't finite takes that model out of the running for that row.
@@ -105,4 +150,6 @@ These hold for every call, as long as memory doesn't run out. They stop at `run`
 - The two ways to a forecast of zero that are described under "Running it".
 - That rounding stays below the trillionth, and that two smoothing models whose errors differ by less than that go by the table.
 - On the made-up shop of 50,000 products, the error on days that the library never saw is about a quarter less than that of repeating last week. It hasn't been tried on real sales.
+- That rounding doesn't spoil a lift. The code and its claims both add up usual figures in 840ths of a unit, so that whole sales and returns cancel exactly. Tests compare the lifts of whole sales with exact fractions.
+- With the made-up shop's sales tripled one week in eight, the planned promotions get within 2% of what they need in all.
 - The Go wrapper, including its copying of the statuses and the written rows' models to your output, its refusal of overlapping slices, and calls from several goroutines at once.
