@@ -23,7 +23,7 @@ data Tally { sold: F64 = 0.0, usual_parts: F64 = 0.0, days: Int = 0 }
 // Returns a lift for each kind, from kind 1 on. There's a mark for each day of the history.
 pub fn learn(history: [F64?], marks: [u8], kinds: Kinds, season: Size) -> List<Lift> {
   require season >= 1, marks.size == history.size
-  proved require every mark in marks { mark <= kinds }
+  require every mark in marks { mark <= kinds }
 
   claim never panics
   claim terminates
