@@ -1,20 +1,22 @@
 # Notes
 
 ## Open questions
-None.
+- Should last night's model be kept when it's within the allowance, but no better than repeating last season? The ticket on keeping models would keep it. Rule 1 and SPEC.md forbid that, and the ticket doesn't name them, so the product gets tonight's winner. In particular, a night that `last_season` wins always gives `last_season`.
 
 ## Rules that must always hold
-1. I never get another model in place of "repeat last season" unless it did better on the withheld days, and not just by rounding.
+1. I never get another model in place of "repeat last season" unless it did better on the withheld days, and not just by rounding. That goes for a model that's kept from last night too.
 2. A day when my item was out of stock never counts as a day when nobody wanted it. Whatever figure I pass for that day changes nothing.
 3. No forecast or typical error is negative, infinite or NaN.
 4. A row with too little history is flagged, and its forecast, error, model, lifts and counts stay as I passed them. A row with enough good history, and no mark above my number of kinds, gets a forecast.
-5. The forecast, the error, the model's name and the lifts in a row belong together, and come from that product's sales and marks alone.
+5. The forecast, the error, the model's name and the lifts in a row belong together, and come from that product's sales, marks and last night's model alone.
 6. A call that's refused writes nothing.
 7. One product's figures or marks never cost me the other products' forecasts.
 8. However long my item is out of stock, those days never move its level, up or down.
 9. No good figure on a marked day changes my model, my typical error or my forecast for an unmarked day.
 10. Planning an event of one of my kinds for a coming day changes that day's forecast, and nothing else.
 11. Running out of stock during a promotion never counts against its lift, whatever figure I pass for those days.
+12. A product with no model from last night gets exactly tonight's winner, whatever the allowance.
+13. But for the margin for rounding, my typical error is never more than the allowance above the winner's.
 
 ## Other rules
 An ordinary day is a past day that's in stock and not marked. The models treat a marked day as out of stock.
@@ -33,3 +35,5 @@ An ordinary day is a past day that's in stock and not marked. The models treat a
 - With 0 kinds, any marks or room for lifts are a wrong size, even if the marks are all 0.
 - A marked day whose own usual figure is zero or less still counts toward its lift. Only the kind's total has to be above zero.
 - A lift multiplies, so a planned event leaves an ordinary forecast of zero at zero.
+- Even an allowance of 0 keeps last night's model when it ties with the winner, if rule 1 allows.
+- An empty list of last night's models is a wrong size, unless there are no rows.
