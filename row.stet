@@ -4,6 +4,8 @@ import ./demand
 import ./models { Model }
 import ./rounding
 
+part row_keeping
+
 pub type Days = Int where 1 <= it <= 1 << 56
 
 pub data Plan { season: Days, withheld: Days, horizon: Days }

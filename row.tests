@@ -96,8 +96,9 @@ fn ramp(first: Int, step: Int, days: Size) -> List<F64?> {
 fn stock_out(days: Size) -> List<F64?> { List.filled(days, none) }
 
 // Returns the model, its typical error and its forecast, to four places.
-fn summary(history: [F64?]) -> Text {
-  found = made(history, three_days)
+fn summary(history: [F64?]) -> Text { describe(made(history, three_days)) }
+
+fn describe(found: Forecast) -> Text {
   days = found.units.map(units => units.to_fixed(4)).join(" ")
   "{found.model.name} {found.typical_error.to_fixed(4)}: {days}"
 }
@@ -223,4 +224,101 @@ test "the next best model takes the place of one that overflowed" {
   history = noisy(day => 20.0 + F64(day))
   expect choose(history, weeks, []).0 is :trend
   expect choose(history, weeks, [:trend]).0 is :trend_season
+}
+
+fn keeping(
+  history: [F64?],
+  model: Model?,
+  allowance: Percent,
+  plan: Plan = three_days,
+) -> Forecast {
+  :made(found) = forecast_keeping(history, plan, LastNight { model, allowance })
+    else panic("the row was flagged")
+  found
+}
+
+const elevens = List.filled_by(70, day => some(F64(10 + day % 11)))
+const usual_answer = "trend 3.3510: 14.7911 14.7920 14.7930"
+
+test "a product with no model from last night gets the winner" {
+  expect summary(elevens) == usual_answer
+  expect keeping(elevens, none, each(0, 10, 100)) == made(elevens, three_days)
+}
+
+test "last night's model is kept just when its error is within the allowance" {
+  expect describe(keeping(elevens, :season, 8)) == "season 3.5939: 14.9567 14.8570 14.7564"
+  expect describe(keeping(elevens, :season, 7)) == usual_answer
+}
+
+test "last season can be kept too" {
+  expect describe(keeping(elevens, :last_season, 28))
+    == "last_season 4.2720: 18.0000 19.0000 20.0000"
+  expect describe(keeping(elevens, :last_season, 27)) == usual_answer
+}
+
+test "a model that isn't tried tonight isn't kept" {
+  expect describe(keeping(elevens, :intermittent, 100)) == usual_answer
+  daily = Plan { ..three_days, season: 1 }
+  expect keeping(elevens, each(Model.season, :trend_season), 100, daily) == made(elevens, daily)
+}
+
+test "a rare item keeps the intermittent model" {
+  history = List.filled_by(70, day => some(if day % 4 == 0 { 6.0 } else { 0.0 }))
+  expect describe(keeping(history, :intermittent, 1)) == "intermittent 2.5990: 1.5418 1.5418 1.5418"
+  expect describe(keeping(history, :intermittent, 0)) == "level 2.5981: 1.5117 1.5117 1.5117"
+}
+
+test "a model that only ties with last season isn't kept" {
+  history = List.filled(70, some(each(0.0, 0.1, 7.0)))
+  expect keeping(history, each(Model.all), each(0, 100)).model is :last_season
+}
+
+test "a model that's within the allowance isn't kept if last season did better" {
+  history = List.filled_by(70, day => some(F64(10 + day % 11 + 2 * (day % 7))))
+  (winner, level) = (made(history, three_days), withheld_error(:level, history, three_days))
+  expect winner.model is not :last_season
+  expect withheld_error(:last_season, history, three_days) < level < 2.0 * winner.typical_error
+  expect keeping(history, :level, 100) == winner
+}
+
+test "an allowance of 0 keeps a model that's behind only by rounding" {
+  // A trend is all but gone after sales have been settled for so long.
+  history = List.filled_by(700, day => {
+    if day < 28 { return some(100.0) }
+    if day < 672 and day % 7 == 0 { none } else { some(0.2) }
+  })
+
+  (winner, kept) = (made(history, three_days), keeping(history, :trend, 0))
+  expect winner.model is :level and kept.model is :trend
+  expect kept.typical_error > winner.typical_error
+}
+
+// Like the other tests of overflow, this goes in below the check for usable figures.
+test "a model that overflows when it's fitted again isn't kept" {
+  huge = F64(2).powi(1021)
+  var history = List.filled(8, some(huge))
+  history[5] = huge * (1.0 + F64.epsilon())
+  expect withheld_error(:level, history, pairs) == 0.0
+
+  last_night = LastNight { model: :level, allowance: 100 }
+  expect kept_forecast(history, pairs, last_night, best_forecast(history, pairs)) is none
+}
+
+test "a kept model costs no more than the allowance" (
+  days: List<i8?>,
+  season: Few,
+  withheld: Few,
+  allowance: Percent,
+) {
+  history = List.filled(9, some(1.0)) + days.map(day => day.map(units => F64(units)))
+  (plan, model) = (Plan { season, withheld, horizon: 4 }, each(Model.all))
+  (winner, found) = (made(history, plan), keeping(history, model, allowance, plan))
+  expect found == winner or found.model == model
+  expect some(found.units) == models.predict(found.model, history, season, 4)
+  expect found.typical_error == withheld_error(found.model, history, plan)
+  expect found.model is :last_season
+    or found.typical_error < withheld_error(:last_season, history, plan)
+
+  // The margin is a trillionth of the largest figure, which is at most 128. The rest is rounding.
+  expect 100.0 * (found.typical_error - 129e-12) <= F64(100 + allowance) * winner.typical_error
 }
