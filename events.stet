@@ -3,7 +3,7 @@
 
 import ./demand
 import ./lifts { Kinds, Lift }
-import ./row { Forecast, Plan }
+import ./row { Forecast, LastNight, Plan }
 
 part events_rules
 
@@ -17,7 +17,13 @@ pub fn marks_in_a_row(kinds: Kinds, days: Size, plan: Plan) -> Int {
 // A row without marks has no events.
 pub spec fn mark_on(marks: [u8], day: Int) -> Int { marks.get(day) else 0 }
 
-pub fn forecast(history: [F64?], marks: [u8], kinds: Kinds, plan: Plan) -> Outcome {
+pub fn forecast(
+  history: [F64?],
+  marks: [u8],
+  kinds: Kinds,
+  plan: Plan,
+  last_night: LastNight,
+) -> Outcome {
   require marks.size == marks_in_a_row(kinds, history.size, plan)
 
   spec has_unknown_kind = any mark in marks { mark > kinds }
@@ -51,7 +57,7 @@ pub fn forecast(history: [F64?], marks: [u8], kinds: Kinds, plan: Plan) -> Outco
 
   // It's the ordinary forecast, with each marked day multiplied by its own kind's lift.
   claim if result is :made(made, learned) {
-    ordinary_forecast(history, marks, plan) is :made(ordinary)
+    ordinary_forecast(history, marks, plan, last_night) is :made(ordinary)
       and made.model == ordinary.model
       and identical(made.typical_error, ordinary.typical_error)
       and every ahead, units in ordinary.units {
@@ -65,7 +71,7 @@ pub fn forecast(history: [F64?], marks: [u8], kinds: Kinds, plan: Plan) -> Outco
   }
 
   if marks.any(mark => mark > kinds) { return :bad_events }
-  ordinary = match ordinary_forecast(history, marks, plan) {
+  ordinary = match ordinary_forecast(history, marks, plan, last_night) {
     :too_little_history => return :too_little_history
     :bad_sales => return :bad_sales
     :made(made) => made
@@ -85,12 +91,17 @@ pub fn forecast(history: [F64?], marks: [u8], kinds: Kinds, plan: Plan) -> Outco
 }
 
 // The forecast that the row would get if its marked days were out of stock.
-fn ordinary_forecast(history: [F64?], marks: [u8], plan: Plan) -> row.Outcome {
+fn ordinary_forecast(
+  history: [F64?],
+  marks: [u8],
+  plan: Plan,
+  last_night: LastNight,
+) -> row.Outcome {
   require marks.is_empty() or marks.size >= history.size
 
-  if marks.is_empty() { return row.forecast(history, plan) }
+  if marks.is_empty() { return row.forecast_keeping(history, plan, last_night) }
   ordinary = List.filled_by(history.size, day => if marks[day] == 0 { history[day] } else { none })
-  row.forecast(ordinary, plan)
+  row.forecast_keeping(ordinary, plan, last_night)
 }
 
 fn lifted(units: F64, mark: u8, learned: [Lift]) -> F64 {

@@ -1,8 +1,14 @@
 import random
+import ./models { Model }
 
 const weeks = Plan { season: 7, withheld: 28, horizon: 3 }
 
-data Product { history: List<F64?>, past: List<u8>, planned: List<u8> = [0, 1, 2] }
+data Product {
+  history: List<F64?>,
+  past: List<u8>,
+  planned: List<u8> = [0, 1, 2],
+  last_night: LastNight = LastNight { model: none, allowance: 0 },
+}
 
 fn selling(days: Size, units: fn(Int) -> Int) -> Product {
   Product {
@@ -19,7 +25,7 @@ fn Product.marked(take self, first: Size, last: Size, kind: u8, units: F64?) -> 
   self
 }
 
-fn Product.outcome(self) -> Outcome { forecast(@history, @past + @planned, 2, weeks) }
+fn Product.outcome(self) -> Outcome { forecast(@history, @past + @planned, 2, weeks, @last_night) }
 
 fn Product.made(self) -> (Forecast, List<Lift>) {
   :made(found, learned) = @outcome() else panic("the row was flagged")
@@ -89,6 +95,16 @@ test "a mark above the kinds comes first, then too little history, then a bad fi
   expect short.marked(5, 5, each(3, 255), each(some(10.0), none)).outcome() is :bad_events
 }
 
+test "a kept model's forecast is lifted" {
+  var product = selling(70, day => 10 + day % 11).marked(35, 35, 1, 32.25)
+  product.planned = [0, 1, 0]
+  product.last_night = LastNight { model: :season, allowance: 20 }
+  (found, learned) = product.made()
+  expect found.model is :season and rounded(found.typical_error) == "3.5747"
+  expect found.units.map(rounded) == ["15.2752", "29.6647", "14.7318"]
+  expect learned[0] == Lift { factor: 2.0, days: 1 }
+}
+
 // No short row of usable figures has so large a forecast, so this goes in below the models.
 expect lifted(1e307, 1, [Lift { factor: 100.0, days: 1 }]) == F64.max_value()
 
@@ -100,6 +116,7 @@ fn drawn(edit rng: random.Rng) -> Product {
     if rng.below(8) == 0 { product.history[day] = none }
   }
 
+  product.last_night = LastNight { model: Model.all.get(rng.below(7)), allowance: rng.below(101) }
   product
 }
 
@@ -112,6 +129,8 @@ test "whatever the marked days sold, the ordinary forecast is as if they were ou
     }
   }
 
+  expect row.forecast_keeping(without, weeks, product.last_night) == :made(product.made().0)
+  product.last_night.model = none
   expect row.forecast(without, weeks) == :made(product.made().0)
 }
 
@@ -133,4 +152,11 @@ test "a marked day that's out of stock might as well not be marked" (seed: u32) 
   }
 
   expect product.made() == before
+}
+
+test "last night's model changes no lift" (seed: u32) {
+  var rng = random.new(seed), product = drawn(edit rng)
+  learned = product.made().1
+  product.last_night.model = none
+  expect product.made().1 == learned
 }

@@ -8,13 +8,17 @@ pub proof fn marked_days_are_as_if_out_of_stock(
   without: [F64?],
   marks: [u8],
   plan: Plan,
+  last_night: LastNight,
 ) {
   require without.size == history.size, marks.is_empty() or marks.size >= history.size
   require every day, units in without {
     if mark_on(marks, day) == 0 { identical(units, history[day]) } else { units is none }
   }
 
-  claim identical(ordinary_forecast(history, marks, plan), row.forecast(without, plan))
+  claim identical(
+    ordinary_forecast(history, marks, plan, last_night),
+    row.forecast_keeping(without, plan, last_night),
+  )
 }
 
 // `b` is `a` with other good figures on its marked days.
@@ -24,12 +28,13 @@ pub proof fn marked_figures_only_change_lifts(
   marks: [u8],
   kinds: Kinds,
   plan: Plan,
+  last_night: LastNight,
 ) {
   require kinds >= 1, a.size == b.size, marks.size == a.size + plan.horizon, demand.is_in_range(b)
   require every day in 0..a.size { marks[day] != 0 or identical(a[day], b[day]) }
 
-  claim if forecast(a, marks, kinds, plan) is :made(from_a, _) {
-    forecast(b, marks, kinds, plan) is :made(from_b, _)
+  claim if forecast(a, marks, kinds, plan, last_night) is :made(from_a, _) {
+    forecast(b, marks, kinds, plan, last_night) is :made(from_b, _)
       and from_a.model == from_b.model
       and identical(from_a.typical_error, from_b.typical_error)
       and every ahead in 0..plan.horizon {
@@ -45,12 +50,13 @@ pub proof fn plans_only_change_their_own_days(
   b: [u8],
   kinds: Kinds,
   plan: Plan,
+  last_night: LastNight,
 ) {
   require kinds >= 1, a.size == history.size + plan.horizon, b.size == a.size
   require a[..history.size] == b[..history.size], every mark in b { mark <= kinds }
 
-  claim if forecast(history, a, kinds, plan) is :made(from_a, lifts_a) {
-    forecast(history, b, kinds, plan) is :made(from_b, lifts_b)
+  claim if forecast(history, a, kinds, plan, last_night) is :made(from_a, lifts_a) {
+    forecast(history, b, kinds, plan, last_night) is :made(from_b, lifts_b)
       and from_a.model == from_b.model
       and identical(from_a.typical_error, from_b.typical_error)
       and identical(lifts_a, lifts_b)
@@ -69,13 +75,15 @@ pub proof fn stock_outs_never_count_against_a_lift(
   b: [u8],
   kinds: Kinds,
   plan: Plan,
+  last_night: LastNight,
 ) {
   require kinds >= 1, a.size == history.size + plan.horizon, b.size == a.size
   require every day, units in history { units is none or a[day] == b[day] }
   require every mark in b { mark <= kinds }
 
-  claim if forecast(history, a, kinds, plan) is :made(_, lifts_a) {
-    forecast(history, b, kinds, plan) is :made(_, lifts_b) and identical(lifts_a, lifts_b)
+  claim if forecast(history, a, kinds, plan, last_night) is :made(_, lifts_a) {
+    forecast(history, b, kinds, plan, last_night) is :made(_, lifts_b)
+      and identical(lifts_a, lifts_b)
   }
 
   (past_a, past_b) = (a[..history.size], b[..history.size])

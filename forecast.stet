@@ -7,7 +7,7 @@ import ./demand
 import ./events { Outcome }
 import ./lifts { Kinds }
 import ./models { Model }
-import ./row { Days, Plan }
+import ./row { Days, LastNight, Plan }
 
 // Each is a number of days.
 pub data Settings {
@@ -131,7 +131,13 @@ export fn run(
       figures = row_of(sales, at, settings.days)
       is_out = row_of(out_of_stock, at, settings.days)
       own_marks = row_of(marks, at, marks_width)
-      outcome = events.forecast(demand.from_sales(figures, is_out), own_marks, event_kinds, plan)
+      outcome = events.forecast(
+        demand.from_sales(figures, is_out),
+        own_marks,
+        event_kinds,
+        plan,
+        LastNight { model: none, allowance: 0 },
+      )
       units = row_of(forecasts, at, plan.horizon)
       factors = row_of(lift_factors, at, event_kinds)
       counts = row_of(lift_days, at, event_kinds)
@@ -165,7 +171,10 @@ export fn run(
 
   // Every row is worked out before any is written, so a call that's stopped writes nothing.
   outcomes = parallel.filled_by(rows, at => {
-    forecast_row(sales, out_of_stock, marks, at, days, kinds, plan)
+    forecast_row(sales, out_of_stock, marks, at, days, kinds, plan, LastNight {
+      model: none,
+      allowance: 0,
+    })
   })
 
   for at, outcome in outcomes {
@@ -200,6 +209,7 @@ fn forecast_row(
   days: Size,
   kinds: Kinds,
   plan: Plan,
+  last_night: LastNight,
 ) -> Outcome {
   require out_of_stock.size == sales.size, (at + 1) * days <= sales.size
   require (at + 1) * events.marks_in_a_row(kinds, days, plan) <= marks.size
@@ -207,7 +217,7 @@ fn forecast_row(
   (start, end) = (at * days, (at + 1) * days)
   history = demand.from_sales(sales[start..end], out_of_stock[start..end])
   width = events.marks_in_a_row(kinds, days, plan)
-  events.forecast(history, marks[at * width..(at + 1) * width], kinds, plan)
+  events.forecast(history, marks[at * width..(at + 1) * width], kinds, plan, last_night)
 }
 
 // Two matrices get the same outcome for a row if they agree on its in-stock days, whatever they
@@ -221,6 +231,7 @@ pub proof fn only_in_stock_days_count(
   days: Size,
   kinds: Kinds,
   plan: Plan,
+  last_night: LastNight,
 ) {
   require a.size == out_of_stock.size, b.size == out_of_stock.size, (at + 1) * days <= a.size
   require every day in at * days..(at + 1) * days { out_of_stock[day] or identical(a[day], b[day]) }
@@ -229,8 +240,20 @@ pub proof fn only_in_stock_days_count(
   spec is_out = row_of(out_of_stock, at, days)
 
   claim identical(
-    events.forecast(demand.from_sales(row_of(a, at, days), is_out), own_marks, kinds, plan),
-    events.forecast(demand.from_sales(row_of(b, at, days), is_out), own_marks, kinds, plan),
+    events.forecast(
+      demand.from_sales(row_of(a, at, days), is_out),
+      own_marks,
+      kinds,
+      plan,
+      last_night,
+    ),
+    events.forecast(
+      demand.from_sales(row_of(b, at, days), is_out),
+      own_marks,
+      kinds,
+      plan,
+      last_night,
+    ),
   )
 }
 
