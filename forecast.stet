@@ -7,7 +7,7 @@ import ./demand
 import ./events { Outcome }
 import ./lifts { Kinds }
 import ./models { Model }
-import ./row { Days, LastNight, Plan }
+import ./row { Days, LastNight, Percent, Plan }
 
 // Each is a number of days.
 pub data Settings {
@@ -32,12 +32,17 @@ pub type Refusal = bad_settings | wrong_size
 //
 // A row has a mark for each past day and then each forecast day, or none if there are no kinds. It
 // has a lift's factor for each kind, and the number of days that it rests on.
+//
+// `last_models` has the number of each row's model from last night, or any other number for none.
+// That model is kept if its error is within `allowance_percent` of the winner's.
 export fn run(
   settings: Settings,
   sales: [F64],
   out_of_stock: [Bool],
   event_kinds: Int,
   marks: [u8],
+  last_models: [u8],
+  allowance_percent: Int,
   edit forecasts: [F64],
   edit typical_errors: [F64],
   edit chosen: [Model],
@@ -50,6 +55,7 @@ export fn run(
     and 1 <= settings.withheld <= 1 << 56
     and 1 <= settings.horizon <= 1 << 56
     and 0 <= event_kinds <= 255
+    and 0 <= allowance_percent <= 100
   spec marks_width = if event_kinds == 0 { 0 } else { settings.days + settings.horizon }
   spec has_good_sizes = sales.size == statuses.size * settings.days
     and out_of_stock.size == sales.size
@@ -57,6 +63,7 @@ export fn run(
     and typical_errors.size == statuses.size
     and chosen.size == statuses.size
     and marks.size == statuses.size * marks_width
+    and last_models.size == statuses.size
     and lift_factors.size == statuses.size * event_kinds
     and lift_days.size == statuses.size * event_kinds
 
@@ -123,21 +130,17 @@ export fn run(
     }
   }
 
-  // Each row is forecast from its own sales and marks by the caller's settings. Its outcome goes
-  // into that row's places, and a flagged row's are left alone.
+  // Each row is forecast from its own sales, marks and last model by the caller's settings. Its
+  // outcome goes into that row's places, and a flagged row's are left alone.
   claim if succeeds {
     plan = Plan { season: settings.season, withheld: settings.withheld, horizon: settings.horizon }
     every at in 0..statuses.size {
       figures = row_of(sales, at, settings.days)
       is_out = row_of(out_of_stock, at, settings.days)
       own_marks = row_of(marks, at, marks_width)
-      outcome = events.forecast(
-        demand.from_sales(figures, is_out),
-        own_marks,
-        event_kinds,
-        plan,
-        LastNight { model: none, allowance: 0 },
-      )
+      last_night = LastNight { model: numbered(last_models[at]), allowance: allowance_percent }
+      history = demand.from_sales(figures, is_out)
+      outcome = events.forecast(history, own_marks, event_kinds, plan, last_night)
       units = row_of(forecasts, at, plan.horizon)
       factors = row_of(lift_factors, at, event_kinds)
       counts = row_of(lift_days, at, event_kinds)
@@ -162,19 +165,19 @@ export fn run(
   days = Size.of(settings.days) else fail :bad_settings
   plan = plan_of(settings) else fail :bad_settings
   kinds = Kinds.of(event_kinds) else fail :bad_settings
+  allowance = Percent.of(allowance_percent) else fail :bad_settings
   if not is_matrix(sales.size, rows, days) or out_of_stock.size != sales.size { fail :wrong_size }
   if not is_matrix(forecasts.size, rows, plan.horizon) { fail :wrong_size }
   if typical_errors.size != rows or chosen.size != rows { fail :wrong_size }
   if not is_matrix(marks.size, rows, events.marks_in_a_row(kinds, days, plan)) { fail :wrong_size }
+  if last_models.size != rows { fail :wrong_size }
   if not is_matrix(lift_factors.size, rows, kinds) { fail :wrong_size }
   if not is_matrix(lift_days.size, rows, kinds) { fail :wrong_size }
 
   // Every row is worked out before any is written, so a call that's stopped writes nothing.
   outcomes = parallel.filled_by(rows, at => {
-    forecast_row(sales, out_of_stock, marks, at, days, kinds, plan, LastNight {
-      model: none,
-      allowance: 0,
-    })
+    last_night = LastNight { model: Model.all.get(last_models[at]), allowance }
+    forecast_row(sales, out_of_stock, marks, at, days, kinds, plan, last_night)
   })
 
   for at, outcome in outcomes {
@@ -260,6 +263,9 @@ pub proof fn only_in_stock_days_count(
 spec fn row_of<T: Exact>(matrix: [T], at: Int, width: Int) -> [T] {
   matrix[at * width..(at + 1) * width]
 }
+
+// The model whose number a caller gets in `chosen`.
+spec fn numbered(number: Int) -> Model? { Model.all.first_where(model => Int(model) == number) }
 
 spec fn ordinary_days(is_out: [Bool], marks: [u8]) -> Int {
   range_list(0, is_out.size).count(day => not is_out[day] and events.mark_on(marks, day) == 0)

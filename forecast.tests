@@ -30,6 +30,8 @@ fn Output.run(
   out_of_stock: [Bool],
   kinds: Int = 0,
   marks: [u8] = [],
+  last_models: List<u8>? = none,
+  allowance: Int = 0,
 ) {
   run(
     given,
@@ -37,6 +39,8 @@ fn Output.run(
     out_of_stock,
     kinds,
     marks,
+    last_models else List.filled(@statuses.size, u8(255)),
+    allowance,
     edit @forecasts,
     edit @errors,
     edit @chosen,
@@ -181,4 +185,41 @@ test "with no kinds, marks or room for lifts are refused" {
   var output = blank_output(1, room)
   expect output.run(settings, [1.0; 6], [false; 6], 0, List.filled(marks, 0)) fails :wrong_size
   expect output == blank_output(1, room)
+}
+
+const elevens = List.filled_by(70, day => F64(10 + day % 11))
+
+fn number_of(model: Model) -> u8 { u8(Int(model)) }
+
+// Forecasts a row of `elevens` for each of the output's rows, with every day in stock.
+fn Output.keep(edit self, last_models: List<u8>, allowance: Int) {
+  sales = List.filled(@statuses.size, elevens).flatten()
+  @run(ten_weeks, sales, List.filled(sales.size, false), 0, [], last_models, allowance)
+}
+
+test "each row keeps its own model from last night" {
+  var output = blank_output(3)
+  output.keep([number_of(:last_season), 255, number_of(:season)], 28)
+  expect output.chosen == [:last_season, :trend, :season]
+  expect output.errors.map(error => error.to_fixed(4)) == ["4.2720", "3.3510", "3.5939"]
+  expect output.forecasts[..3] == [18.0, 19.0, 20.0]
+}
+
+test "a model that isn't tried, or a number that names none, gets the winner" {
+  var output = blank_output(2), usual = blank_output(2)
+  output.keep([number_of(:intermittent), each(6, 200, 255)], 100)
+  usual.run(ten_weeks, elevens + elevens, [false; 140])
+  expect output == usual and output.chosen == [:trend, :trend]
+}
+
+test "an allowance that's out of range is refused" {
+  var output = blank_output(1)
+  expect output.keep([number_of(:season)], each(101, -1)) fails :bad_settings
+  expect output == blank_output(1)
+}
+
+test "last night's models are refused unless there's one for each row" {
+  var output = blank_output(1)
+  expect output.keep(List.filled(each(0, 2), number_of(:season)), 8) fails :wrong_size
+  expect output == blank_output(1)
 }

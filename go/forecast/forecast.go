@@ -39,6 +39,10 @@ const (
 	Season       Model = C.forecast_Model_season
 	TrendSeason  Model = C.forecast_Model_trend_season
 	Intermittent Model = C.forecast_Model_intermittent
+
+	// NoModel says that a row has no model from last night, as does any other number that names
+	// no model. The library never writes it.
+	NoModel Model = 255
 )
 
 // String returns the model's name, such as "last_season".
@@ -116,6 +120,24 @@ func NewLifts(rows, kinds int) Lifts {
 	return Lifts{Factors: make([]float64, rows*kinds), Days: make([]int64, rows*kinds)}
 }
 
+// LastNight lets each row stay with the model that it has until another is clearly better.
+type LastNight struct {
+	// Models has one item for each row, and may be the very slice that tonight's models are written
+	// to. A new slice is full of LastSeason, so start with NoModels.
+	Models []Model
+	// Allowance is how many percent, from 0 to 100, a kept model's error may be above the winner's.
+	Allowance int
+}
+
+// NoModels returns last night's models for rows that have never been forecast.
+func NoModels(rows int) []Model {
+	models := make([]Model, rows)
+	for row := range models {
+		models[row] = NoModel
+	}
+	return models
+}
+
 var (
 	ErrBadSettings = errors.New("forecast: a setting is out of range")
 	ErrWrongSize   = errors.New("forecast: a slice's length doesn't match the rows and the settings")
@@ -133,10 +155,18 @@ func Run(settings Settings, sales []float64, outOfStock []bool, out Output) erro
 // RunWithEvents is Run for a shop that has promotions or holidays. It forecasts each row without
 // its marked past days, learns the row's lifts from those, and applies them to its planned days.
 func RunWithEvents(settings Settings, sales []float64, outOfStock []bool, events Events, out Output, lifts Lifts) error {
-	// The library stops at any number that is no Model or Status, and out may hold one.
+	return RunKeepingModels(settings, sales, outOfStock, events, LastNight{Models: NoModels(len(out.Statuses))}, out, lifts)
+}
+
+// RunKeepingModels is RunWithEvents, except that a row keeps last night's model if that's nearly as
+// good as tonight's winner. Any model but LastSeason still has to beat LastSeason. Without events,
+// pass Events{} and Lifts{}.
+func RunKeepingModels(settings Settings, sales []float64, outOfStock []bool, events Events, lastNight LastNight, out Output, lifts Lifts) error {
+	// The library stops at any number that is no Model or Status, and out may hold one. It also
+	// refuses an output that overlaps an input, and out.Models may be lastNight.Models.
 	fresh := out
 	fresh.Models, fresh.Statuses = make([]Model, len(out.Models)), make([]Status, len(out.Statuses))
-	if err := callLibrary(settings, sales, outOfStock, events, fresh, lifts); err != nil {
+	if err := callLibrary(settings, sales, outOfStock, events, lastNight, fresh, lifts); err != nil {
 		return err
 	}
 	for row, status := range fresh.Statuses {
@@ -148,7 +178,7 @@ func RunWithEvents(settings Settings, sales []float64, outOfStock []bool, events
 	return nil
 }
 
-func callLibrary(settings Settings, sales []float64, outOfStock []bool, events Events, out Output, lifts Lifts) error {
+func callLibrary(settings Settings, sales []float64, outOfStock []bool, events Events, lastNight LastNight, out Output, lifts Lifts) error {
 	// The reason that a call stopped is kept by its thread.
 	runtime.LockOSThread()
 	defer runtime.UnlockOSThread()
@@ -174,6 +204,8 @@ func callLibrary(settings Settings, sales []float64, outOfStock []bool, events E
 		C.forecast_BoolSlice{data: first[C.bool](outOfStock), size: size(outOfStock)},
 		C.int64_t(events.Kinds),
 		C.forecast_Bytes{data: first[C.uint8_t](events.Marks), size: size(events.Marks)},
+		C.forecast_Bytes{data: first[C.uint8_t](lastNight.Models), size: size(lastNight.Models)},
+		C.int64_t(lastNight.Allowance),
 		C.forecast_MutableF64Slice{data: first[C.double](out.Forecasts), size: size(out.Forecasts)},
 		C.forecast_MutableF64Slice{data: first[C.double](out.TypicalErrors), size: size(out.TypicalErrors)},
 		C.forecast_MutableModelSlice{data: first[C.forecast_Model](out.Models), size: size(out.Models)},
