@@ -4,7 +4,10 @@ import (
 	"fmt"
 	"reflect"
 	"slices"
+	"sync"
 	"testing"
+
+	"stock/sample"
 )
 
 const (
@@ -97,6 +100,125 @@ func TestARefusedLastNightWritesNothing(t *testing.T) {
 		err := RunKeepingModels(tenWeeks, sales, outOfStock, Events{}, call.lastNight, out, Lifts{})
 		if err != call.want || !reflect.DeepEqual(out, markedOutput(1, 3)) {
 			t.Errorf("%v: got %v, with the error %v", call.lastNight, out, err)
+		}
+	}
+}
+
+// twoNights returns the made-up shop's models from last night, and its matrices a day later.
+func twoNights(t *testing.T, products int) (lastModels []Model, sales []float64, outOfStock []bool) {
+	shop := sample.New(products, nightly.Days+1, 0)
+	from := func(firstDay int) (sales []float64, outOfStock []bool) {
+		for row := range products {
+			sales = append(sales, rowOf(shop.Sales, row, nightly.Days+1)[firstDay:][:nightly.Days]...)
+			outOfStock = append(outOfStock, rowOf(shop.OutOfStock, row, nightly.Days+1)[firstDay:][:nightly.Days]...)
+		}
+		return sales, outOfStock
+	}
+	sales, outOfStock = from(0)
+	lastModels = runKeeping(t, sales, outOfStock, NoModels(products), 0).Models
+	sales, outOfStock = from(1)
+	return lastModels, sales, outOfStock
+}
+
+// runKeeping uses one list, which starts as a copy of lastModels, for both nights' models.
+func runKeeping(t *testing.T, sales []float64, outOfStock []bool, lastModels []Model, allowance int) Output {
+	out := markedOutput(len(lastModels), nightly.Horizon)
+	copy(out.Models, lastModels)
+	if err := RunKeepingModels(nightly, sales, outOfStock, Events{}, LastNight{out.Models, allowance}, out, Lifts{}); err != nil {
+		t.Error(err)
+	}
+	return out
+}
+
+func TestAFullSecondNight(t *testing.T) {
+	const products, allowance = 50_000, 5
+	lastModels, sales, outOfStock := twoNights(t, products)
+	winners, out := run(t, nightly, sales, outOfStock), runKeeping(t, sales, outOfStock, lastModels, allowance)
+	if !slices.Equal(out.Statuses, winners.Statuses) {
+		t.Fatal("the flags differ")
+	}
+
+	var changes, winnerChanges int
+	kept := map[Model]int{}
+	for row, model := range out.Models {
+		if out.Statuses[row] != Written {
+			if model != NoModel {
+				t.Fatalf("flagged product %d got %v", row, model)
+			}
+			continue
+		}
+		if winners.Models[row] != lastModels[row] {
+			winnerChanges++
+		}
+		if model != lastModels[row] {
+			changes++
+		}
+
+		typical, least := out.TypicalErrors[row], winners.TypicalErrors[row]
+		if model == winners.Models[row] {
+			if typical != least || !slices.Equal(rowOf(out.Forecasts, row, nightly.Horizon), rowOf(winners.Forecasts, row, nightly.Horizon)) {
+				t.Fatalf("product %d names the winner, but has another answer", row)
+			}
+			continue
+		}
+		kept[model]++
+		ownSales := rowOf(sales, row, nightly.Days)
+		if model != lastModels[row] || typical > least*(100+allowance)/100+1e-12*slices.Max(ownSales) {
+			t.Fatalf("product %d: %v has an error of %v, and the winner %v", row, model, typical, least)
+		}
+		baseline := baselineError(ownSales, rowOf(outOfStock, row, nightly.Days))
+		if model == LastSeason && typical != baseline || model != LastSeason && !(typical < baseline) {
+			t.Fatalf("product %d: %v has an error of %v, and last season %v", row, model, typical, baseline)
+		}
+	}
+
+	t.Logf("kept: %v, changes: %d, without keeping: %d", kept, changes, winnerChanges)
+	if changes > winnerChanges/5 {
+		t.Errorf("%d products changed their models, against %d without keeping", changes, winnerChanges)
+	}
+	if len(kept) != 6 {
+		t.Errorf("some model was never kept: %v", kept)
+	}
+}
+
+func TestEveryNumberThatNamesNoModelGetsTheWinner(t *testing.T) {
+	const rows = 250
+	shop, numbers := sample.New(rows, nightly.Days, 0), make([]Model, rows)
+	for row := range numbers {
+		numbers[row] = Intermittent + 1 + Model(row)
+	}
+	want := markedOutput(rows, nightly.Horizon)
+	copy(want.Models, numbers)
+	if err := Run(nightly, shop.Sales, shop.OutOfStock, want); err != nil {
+		t.Fatal(err)
+	}
+	for _, allowance := range []int{0, 10, 100} {
+		if !areIdentical(runKeeping(t, shop.Sales, shop.OutOfStock, numbers, allowance), want) {
+			t.Errorf("an allowance of %d changed the output", allowance)
+		}
+	}
+}
+
+func TestCallsAtTheSameTimeCanShareLastNightsModels(t *testing.T) {
+	const callers, rows = 8, 500
+	lastModels, sales, outOfStock := twoNights(t, rows)
+	outs := make([]Output, callers)
+	var group sync.WaitGroup
+	for caller := range outs {
+		outs[caller] = markedOutput(rows, nightly.Horizon)
+		copy(outs[caller].Models, lastModels)
+		group.Add(1)
+		go func() {
+			defer group.Done()
+			if err := RunKeepingModels(nightly, sales, outOfStock, Events{}, LastNight{lastModels, caller}, outs[caller], Lifts{}); err != nil {
+				t.Error(err)
+			}
+		}()
+	}
+	group.Wait()
+	for caller, out := range outs {
+		if !areIdentical(out, runKeeping(t, sales, outOfStock, lastModels, caller)) {
+			t.Errorf("caller %d differs from a call by itself", caller)
 		}
 	}
 }
