@@ -138,7 +138,11 @@ export fn run(
       figures = row_of(sales, at, settings.days)
       is_out = row_of(out_of_stock, at, settings.days)
       own_marks = row_of(marks, at, marks_width)
-      last_night = LastNight { model: numbered(last_models[at]), allowance: allowance_percent }
+      last_night = LastNight {
+        model: model_numbered(last_models[at]),
+        allowance: allowance_percent,
+      }
+
       history = demand.from_sales(figures, is_out)
       outcome = events.forecast(history, own_marks, event_kinds, plan, last_night)
       units = row_of(forecasts, at, plan.horizon)
@@ -176,7 +180,7 @@ export fn run(
 
   // Every row is worked out before any is written, so a call that's stopped writes nothing.
   outcomes = parallel.filled_by(rows, at => {
-    last_night = LastNight { model: Model.all.get(last_models[at]), allowance }
+    last_night = LastNight { model: model_numbered(last_models[at]), allowance }
     forecast_row(sales, out_of_stock, marks, at, days, kinds, plan, last_night)
   })
 
@@ -193,6 +197,12 @@ export fn run(
 }
 
 export fn model_name(model: Model) -> Str { model.name }
+
+fn model_numbered(number: u8) -> Model? {
+  claim every model: Model { (result == model) == (Int(model) == number) }
+
+  Model.all.get(number)
+}
 
 fn plan_of(settings: Settings) -> Plan? {
   Plan {
@@ -263,9 +273,6 @@ pub proof fn only_in_stock_days_count(
 spec fn row_of<T: Exact>(matrix: [T], at: Int, width: Int) -> [T] {
   matrix[at * width..(at + 1) * width]
 }
-
-// The model whose number a caller gets in `chosen`.
-spec fn numbered(number: Int) -> Model? { Model.all.first_where(model => Int(model) == number) }
 
 spec fn ordinary_days(is_out: [Bool], marks: [u8]) -> Int {
   range_list(0, is_out.size).count(day => not is_out[day] and events.mark_on(marks, day) == 0)
