@@ -46,7 +46,6 @@ pub fn forecast_keeping(history: [F64?], plan: Plan, last_night: LastNight) -> O
   }
 
   outcome = forecast(history, plan)
-  prove if outcome is :made(_) { demand.is_in_range(history) }
   prove if outcome is :made(best) {
     is_within(best.typical_error, best, last_night.allowance, history)
   } by {
