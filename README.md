@@ -1,6 +1,6 @@
 # forecast
 
-Forecasts every row of a sales matrix, for a stock planner written in Go. It fits several exponential smoothing models to each row, keeps the one that best predicts that row's withheld days, and writes its forecast, its typical error and its name. It can allow for promotions and holidays, past and planned. Two years of 50,000 products take about a second on four cores, or a little less without events.
+Forecasts every row of a sales matrix, for a stock planner written in Go. It fits several exponential smoothing models to each row, keeps the one that best predicts that row's withheld days, and writes its forecast, its typical error and its name. It can allow for promotions and holidays, past and planned, and stay with last night's model while that's nearly as good. Two years of 50,000 products take about a second on four cores, or a little less without events.
 
 ## Running it
 You need Stet, Go 1.22 or later and a C compiler. This builds the library into the Go package, and runs a small planner on a made-up shop:
@@ -87,10 +87,49 @@ An *ordinary day* is a past day that's in stock and marked 0. The *ordinary fore
 
 **Don't mark something that happens every season,** such as a market every Saturday. The models learn that by themselves. Marking it hides those days from them, and leaves no ordinary Saturday to learn a lift from.
 
+## Keeping last night's model
+When two models are nearly tied, the winner can change from night to night, and your orders move with it. `RunKeepingModels` also takes last night's model for each row, and one *allowance*, a whole number of percent from 0 to 100. You can pass the very slice that tonight's models are written to.
+
+**On the first night, start from `forecast.NoModels(rows)`,** and give a new product `forecast.NoModel`. Don't start from the models that `NewOutput` makes: they're zeros, and 0 is `last_season`. Any number that names no model counts as none, and that row gets tonight's winner.
+
+```go
+settings := forecast.Settings{Days: 70, Season: 7, Withheld: 28, Horizon: 3}
+sales := make([]float64, 73)
+for day := range sales {
+	sales[day] = float64(10 + day%13)
+}
+out := forecast.NewOutput(1, settings.Horizon)
+out.Models = forecast.NoModels(1) // Only before the first night.
+for night := range 4 {
+	lastNight := forecast.LastNight{Models: out.Models, Allowance: 10}
+	err := forecast.RunKeepingModels(settings, sales[night:][:70], make([]bool, 70),
+		forecast.Events{}, lastNight, out, forecast.Lifts{})
+	if err != nil {
+		log.Fatal(err)
+	}
+	fmt.Printf("%v %.2f %.1f\n", out.Models[0], out.TypicalErrors[0], out.Forecasts)
+}
+```
+```text
+season 4.59 [13.6 14.6 14.3]
+season 4.57 [15.0 14.7 14.4]
+season 4.54 [14.9 14.6 14.3]
+level 3.79 [16.9 16.9 16.9]
+```
+
+On the third night `level` wins with an error of 4.16, but `season` is within 10% of that, and is kept. On the fourth, `level` is clearly better.
+
+Tonight's winner is found as it's described below. Last night's model is kept in its place if all of these hold:
+- Its typical error tonight is no more than the winner's times (1 + allowance / 100), plus the trillionth that's allowed for rounding.
+- It's tried for this row tonight, and its forecast doesn't overflow.
+- It's `last_season`, or it beats `last_season` by more than that trillionth. **No allowance keeps a model that's no better than repeating last season.**
+
+A kept model is fitted afresh to the whole row, and the forecast, the typical error and the name are its own. Lifts and flags don't depend on it. A flagged row's model isn't written, so with one slice it's still there for the next night.
+
 ## How a row is forecast
 This is the ordinary forecast, so a marked day counts as out of stock here.
 
-The row's last `Withheld` in-stock days are set aside. Each model is fitted to the days before them, and predicts them all from there. Its *typical error* is the root mean square of its misses, in units a day. The model with the least error is fitted again to the whole row, and gives the forecast. A tie goes to the model that's higher in this table. So that rounding can't break one, errors are tied if they differ by no more than a trillionth of the row's largest in-stock figure.
+The row's last `Withheld` in-stock days are set aside. Each model is fitted to the days before them, and predicts them all from there. Its *typical error* is the root mean square of its misses, in units a day. The model with the least error is fitted again to the whole row, and gives the forecast, unless last night's is kept. A tie goes to the model that's higher in this table. So that rounding can't break one, errors are tied if they differ by no more than a trillionth of the row's largest in-stock figure.
 
 | Model | What it forecasts |
 |-|-|
@@ -113,15 +152,20 @@ A row's status is the first of these that applies.
 | `BadSales` | An in-stock day's figure, marked or not, is NaN, infinite or beyond ±1e100 |
 | `Written` | Otherwise. No other row's forecast, error, model, lifts or counts are touched |
 
-A call returns an error if a setting or the number of kinds is out of range, a slice has the wrong length, or the forecasts, errors, lifts or counts overlap an input or each other. It doesn't matter what the outputs held before.
+A call returns an error if a setting, the number of kinds or the allowance is out of range, a slice has the wrong length, or the forecasts, errors, lifts or counts overlap an input or each other. It doesn't matter what the outputs held before.
 
 ## What's proved
-These hold for every call, as long as memory doesn't run out. They stop at `run` in forecast.stet, which the Go wrapper calls. The first two lists are about the ordinary forecast, in which a marked day counts as out of stock.
+These hold for every call, as long as memory doesn't run out. They stop at `run` in forecast.stet, which the Go wrapper calls. The first three lists are about the ordinary forecast, in which a marked day counts as out of stock.
 
 **The choice of a model**
-- A model is chosen over repeating last season only if its error on the withheld days is less, by more than that trillionth.
+- A model is chosen or kept over repeating last season only if its error on the withheld days is less, by more than that trillionth.
 - No other model that's tried beats the winner by more than that, unless its forecast overflows. The seasonal models are tried whenever the season is over a day, `intermittent` when the table says, and the rest always. Equal errors go by the table.
 - That error is the root mean square miss on just the last `Withheld` in-stock days, each against its own day's prediction. The predictions are made from the earlier days, and don't depend on the withheld figures.
+
+**Last night's model**
+- It's kept exactly when the three conditions above hold, in floating point. Otherwise the answer is the winner's.
+- A row with no model from last night gets exactly the winner's answer, whatever the allowance.
+- But for the trillionth, the typical error is never more than the allowance above the winner's.
 
 **Out-of-stock days**
 - `last_season` repeats the latest in-stock figure for each day of the season, or the mean of the in-stock days if there's none.
@@ -136,7 +180,7 @@ These hold for every call, as long as memory doesn't run out. They stop at `run`
 - Each lift and its count are worked out from just the days that are described above, in floating point. A lift is between 0 and 100, and it's 1 if it rests on 0 days.
 
 **What's written**
-- The figures of out-of-stock days change nothing, and neither do other rows' figures or marks.
+- The figures of out-of-stock days change nothing, and neither do other rows' figures, marks or models.
 - Every forecast and typical error that's written is finite, and not negative.
 - A row is flagged exactly when the table of statuses says, and then keeps its forecast, error, model, lifts and counts. Every other row's ordinary forecast and error are those of the model that it names, from its own sales and marks and the caller's settings.
 - A call is refused for its settings or lengths exactly when they're wrong, and then writes nothing.
@@ -152,4 +196,5 @@ These hold for every call, as long as memory doesn't run out. They stop at `run`
 - On the made-up shop of 50,000 products, the error on days that the library never saw is about a quarter less than that of repeating last week. It hasn't been tried on real sales.
 - That rounding doesn't spoil a lift. The code and its claims both add up usual figures in 840ths of a unit, so that whole sales and returns cancel exactly. Tests compare the lifts of whole sales with exact fractions.
 - With the made-up shop's sales tripled one week in eight, the planned promotions get within 2% of what they need in all.
-- The Go wrapper, including its copying of the statuses and the written rows' models to your output, its refusal of overlapping slices, and calls from several goroutines at once.
+- On the made-up shop's second night, an allowance of 5 leaves under a fifth as many changes of model.
+- The Go wrapper, including its copying of the statuses and the written rows' models to your output, one slice for both nights' models, that `Run` and `RunWithEvents` pass no model from last night, its refusal of overlapping slices, and calls from several goroutines at once.
