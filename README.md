@@ -152,7 +152,7 @@ A row's status is the first of these that applies.
 | `BadSales` | An in-stock day's figure, marked or not, is NaN, infinite or beyond ±1e100 |
 | `Written` | Otherwise. No other row's forecast, error, model, lifts or counts are touched |
 
-A call returns an error if a setting, the number of kinds or the allowance is out of range, a slice has the wrong length, or the forecasts, errors, lifts or counts overlap an input or each other. It doesn't matter what the outputs held before.
+A call returns an error if a setting, the number of kinds or the allowance is out of range, a slice has the wrong length, or the forecasts, errors, lifts or counts overlap an input or each other. It doesn't matter what the outputs held before, unless you also pass their models as last night's.
 
 ## What's proved
 These hold for every call, as long as memory doesn't run out. They stop at `run` in forecast.stet, which the Go wrapper calls. The first three lists are about the ordinary forecast, in which a marked day counts as out of stock.
