@@ -155,46 +155,49 @@ A row's status is the first of these that applies.
 A call returns an error if a setting, the number of kinds or the allowance is out of range, a slice has the wrong length, or the forecasts, errors, lifts or counts overlap an input or each other. It doesn't matter what the outputs held before, unless you also pass their models as last night's.
 
 ## What's proved
-These hold for every call, as long as memory doesn't run out. They stop at `run` in forecast.stet, which the Go wrapper calls. The first three lists are about the ordinary forecast, in which a marked day counts as out of stock.
+These hold for every call, as long as memory doesn't run out. They stop at `run` in forecast.stet, which the Go wrapper calls. The first three lists are about the ordinary forecast, in which a marked day counts as out of stock. The *margin* for rounding is a trillionth of the row's largest in-stock figure.
+
+The proofs say how a forecast is worked out. They don't say that it's close to what will sell, or that it will miss by only the typical error.
 
 **The choice of a model**
-- A model is chosen or kept over repeating last season only if its error on the withheld days is less, by more than that trillionth.
-- No other model that's tried beats the winner by more than that, unless its forecast overflows. The seasonal models are tried whenever the season is over a day, `intermittent` when the table says, and the rest always. Equal errors go by the table.
-- That error is the root mean square miss on just the last `Withheld` in-stock days, each against its own day's prediction. The predictions are made from the earlier days, and don't depend on the withheld figures.
+- A model is chosen or kept over repeating last season only if its error on the withheld days is less, by more than the margin.
+- No other model that's tried beats the winner by more than the margin, unless its forecast overflows. Of two with exactly equal errors, the winner is never the lower one in the table of models.
+- The seasonal models are tried whenever the season is over a day, `intermittent` when that table says, and the rest always.
+- A model's error is the root mean square miss on just the last `Withheld` in-stock days, each against its own day's prediction. The predictions are made from the earlier days, and don't depend on the withheld figures.
 
 **Last night's model**
-- It's kept exactly when the three conditions above hold, in floating point. Otherwise the answer is the winner's.
+- It's kept exactly when the three conditions under "Keeping last night's model" hold, in floating point. Otherwise the answer is the winner's.
 - A row with no model from last night gets exactly the winner's answer, whatever the allowance.
-- But for the trillionth, the typical error is never more than the allowance above the winner's.
+- The typical error is never above the winner's by more than the allowance plus the margin.
 
 **Out-of-stock days**
-- `last_season` repeats the latest in-stock figure for each day of the season, or the mean of the in-stock days if there's none.
+- `last_season` repeats the latest in-stock figure for each day of the season, or the mean of the in-stock days if there's none. A negative figure is repeated as zero.
 - `intermittent` is fitted to the in-stock days' figures alone, as if the other days weren't there.
-- The four smoothing models take their opening level and seasonal amounts from in-stock days alone. In a fit, a stock-out of any length leaves the level and the seasonal amounts exactly as they were. Each of its days only fades the trend, and takes its place in the season.
+- The four smoothing models take their starting level and seasonal amounts from in-stock days alone. In a fit, a stock-out of any length leaves the level and the seasonal amounts exactly as they were. Each of its days only fades the trend, and takes its place in the season.
 
 **Promotions and holidays**
 - The ordinary forecast is exactly what the row would get with its marked past days out of stock. The model and the typical error are its own, and each marked forecast day is multiplied by its own kind's lift.
-- No good figure on a marked day changes the model, the typical error or an unmarked day's forecast.
+- What a marked day sold never changes the model, the typical error or an unmarked day's forecast, unless it gets the row flagged as `BadSales`.
 - Planning an event of one of your kinds changes nothing but that day's forecast.
-- Running out of stock never counts against a lift. The lifts and counts are the same as if the out-of-stock days weren't marked.
-- Each lift and its count are worked out from just the days that are described above, in floating point. A lift is between 0 and 100, and it's 1 if it rests on 0 days.
+- An out-of-stock day never counts against a lift as a day of poor sales: the lifts and counts are the same as if it weren't marked. The lift then rests on the other days, so selling out on a promotion's best day can still leave it lower.
+- Each lift and its count are worked out as "Promotions and holidays" describes near the top, in floating point. A lift is between 0 and 100, and it's 1 if it rests on 0 days.
 
 **What's written**
 - The figures of out-of-stock days change nothing, and neither do other rows' figures, marks or models.
 - Every forecast and typical error that's written is finite, and not negative.
 - A row is flagged exactly when the table of statuses says, and then keeps its forecast, error, model, lifts and counts. Every other row's ordinary forecast and error are those of the model that it names, from its own sales and marks and the caller's settings.
-- A call is refused for its settings or lengths exactly when they're wrong, and then writes nothing.
+- A call is refused for its settings or lengths exactly when they're wrong, and then writes nothing. Which of the two errors you get is only tested.
 - Every call ends, and none panics, so no row's figures or marks can fail the night.
 
 ## What's checked on every call
 `last_season` is proved never to overflow, but the other models aren't. Their predictions are checked, and one that isn't finite takes that model out of the running for that row.
 
 ## What's only tested
-- That the recurrences are the published ones. The code is proved to follow recurrences that are written out in its claims, with the weights that best predict each next in-stock day. But the claims share the code's constants: the lists of weights, the 2% fade, the 28 opening days and the order of the models. Tests compare each model with the textbook's form on generated histories, and check how the weights are combined.
-- The two ways to a forecast of zero that are described under "Running it".
-- That rounding stays below the trillionth, and that two smoothing models whose errors differ by less than that go by the table.
-- On the made-up shop of 50,000 products, the error on days that the library never saw is about a quarter less than that of repeating last week. It hasn't been tried on real sales.
-- That rounding doesn't spoil a lift. The code and its claims both add up usual figures in 840ths of a unit, so that whole sales and returns cancel exactly. Tests compare the lifts of whole sales with exact fractions.
+- That each model's daily update is the published one. The code is proved to follow the formulas in its claims, with whichever of its listed weights best predict each next in-stock day. But the claims share the code's constants: the lists of weights, the 2% fade, the 28 days that set the starting level, and the order of the models. Tests compare each update with the textbook's on generated histories, and check how the weights are combined. They use the code's way of choosing starting values, so they don't show that it's a good one.
+- The two ways to a forecast of zero that are described under "Running it". They aren't the only ones: a rare seller can get zeros even if it sold on a withheld day, and more often if models are kept.
+- That rounding stays below the margin, and that two smoothing models whose errors differ by less than that go by their order in the table.
+- On the made-up shop of 50,000 products, the error on days that the library never saw is about a quarter less than that of repeating last week. That's with a season of 7 days. With a yearly season, a rising or falling item's forecast can be far off (see REVIEWS.md). It hasn't been tried on real sales.
+- That rounding doesn't spoil a lift when sales are whole numbers. Tests compare those lifts with exact fractions. Fractional sales and returns that should cancel, such as 0.1, 0.2 and −0.3, can give a lift of 100 in place of 1.
 - With the made-up shop's sales tripled one week in eight, the planned promotions get within 2% of what they need in all.
 - On the made-up shop's second night, an allowance of 5 leaves under a fifth as many changes of model.
 - The Go wrapper, including its copying of the statuses and the written rows' models to your output, one slice for both nights' models, that `Run` and `RunWithEvents` pass no model from last night, its refusal of overlapping slices, and calls from several goroutines at once.
