@@ -37,3 +37,41 @@ The open question in NOTES.md stands. The row in point 2 loses last night's `lev
 - Sales scaled up to 1e100 scale the answer. Near 1e-170 the typical error comes out as 0, but no shop has such figures.
 - 3,000 calls from 100 goroutines, under Go's profiler, all gave one call's answer.
 - 50,000 products over two years took 0.7 to 1.8 s, with seasons up to 300, up to 600 withheld days and horizons up to 730. Ten years of as many discontinued products took 12 s.
+
+## 2027-01-06, a second review, of 5fb62c7
+Two more bugs were found, both with the settings that README.md recommends. Each follows the method that it describes, but gives an answer that no owner would want. The conventions are those of the review above, whose bug is still open.
+
+### Bug: three or four weeks after its sales drop, an item that sells every day is forecast at zero
+**Input.** `Run` with `Days: 122, Season: 7, Withheld: 28, Horizon: 28`. Day d sells 7, 7, 8, 9, 11, 17 or 11, for d mod 7 from 0 to 6, and ten times that before day 94. So its high season ended four weeks ago, and those four weeks were all alike.
+
+**The right answer** is about 10 a day, or 280 in all. It has never sold under 7, and hasn't fallen for four weeks. As the ticket on stock-outs said, an item that's forecast at zero is never ordered.
+
+**What it did.** It wrote `trend`, with the forecast 2.3, 1.4, 0.4 and then 25 zeros, or 4 in all. There's no flag, and the only sign is a typical error of 89.26.
+
+- With 114 to 117 or 121 to 123 days of that row, the total is from 3 to 5. With 118 it's 459.
+- It shows through noise. Take 1,000 items with the made-up shop's week and Poisson-like noise, which drop from 100 a day to 10 on day 700. Four weeks later, 422 get all zeros, and 842 do on at least one of the 50 nights after the drop.
+- Smaller drops suffer too. Four weeks after a drop to 33 a day, 405 get under half of what they need. After a drop to 50, 125 do.
+
+### Bug: a weekday that has only just been in stock is forecast at zero, and throws the other days off
+**Input.** `Run` with `Days: 728, Season: 7, Withheld: 28, Horizon: 7`. Day d sells 100 before day 364 and 20 from then on, plus d mod 3, plus 20 if d mod 7 is 5. Days 6, 13, … 720 are out of stock, but day 727 isn't. That's a shop that has just opened on a Sunday for the first time. Its last week sold 21, 22, 20, 21, 22, 40, 21.
+
+**The right answer** is about 21 a day, and 41 on Saturday, as for the past year. The only Sunday that's known sold 21. With that day out of stock too, the library gives 20.6, 20.7, 20.7, 20.8, 20.8, 40.9, 24.2, and one unremarkable day shouldn't move that far.
+
+**What it did.** It wrote `season`, with the forecast 36.6, 36.7, 36.8, 36.8, 36.9, 56.9, 0, and no flag. The typical error is 1.16, but the real one over the next four weeks is 16.69.
+
+- If the later Sundays are out of stock again, the other days recover within a week, but Sunday still gets 0 with 788 days.
+- A steady decline does it too. With 100 − ⌊d / 10⌋, and 30 more on Saturdays, a Sunday that will sell 27 gets 4.4. It gets 8.4 if the last two Sundays were in stock, 14.8 with four, and 28 with five. With 20 + ⌊d / 10⌋ in place of the decline, one that will sell 93 gets 115.6.
+- 1,000 noisy items that decline from 100 a day to 28 get 32% of what the second Sunday needs.
+
+### For the owner to decide
+11. **A yearly season usually misses Christmas if only 28 days are withheld.** Take 1,000 noisy items that sell 10 a day, and 100 on days 336 to 356 of each 364. With `Days: 1422, Season: 364, Horizon: 28`, the fourth such peak is six days off, and 643 of them get under a quarter of what they need. With `Withheld: 364`, none does. Should README.md say to withhold a whole season, or should less be refused?
+12. **Planning a promotion can take a slow seller's forecast to zero.** Over 70 days, days 0, 4, … 68 sell 6 and the rest 0, and days 33 and 34 are marked. The lift is 0, on 2 days, so a planned day gets 0 in place of 1.52. Of 1,000 items that sell one in four days, and whose one two-day promotion doubled that rate, 365 get a lift of 0.
+13. **An item that has stopped selling is still forecast for a day when the shop is shut.** Over 728 days, it sells 50 a day before day 364 and nothing after, and days 6, 13, … 727 are out of stock. It gets `last_season`, with a typical error of 0, and 25 for each Sunday.
+
+### Tried, with no fault
+- 30,000 random rows, with seasons from 1 to 52, stock-outs and last night's models, against a plain version of all six models in Go. The model, the typical error and the forecast all matched. That version has the code's weights and starting values, so it doesn't judge those.
+- On those rows, a longer horizon and out-of-stock days before the launch changed neither the model nor the forecast. Nor did three seasons out of stock at the end, for the models without a trend.
+- Twenty years of a drifting cycle, with seasons of 28 to 364, gave no forecast above the row's largest figure.
+- 300 full nights in one process took its memory from 363 to 375 MB. Calls from 4,500 threads that then ended, and 100,000 calls refused for overlap, left next to nothing behind. Signals, child processes and garbage collection during a call changed no forecast.
+- 800,000 products took 14 s, and 50,000 calls of one row took 3.6 s, with the same forecasts as one usual night. With 255 kinds, a night took 1.2 s.
+- The Go tests pass with `-race` and with `cgocheck2`. Copied into another module, under a path with a space, the package gave the planner the same table in static, PIE and `-trimpath` builds, and on one core.
