@@ -128,8 +128,31 @@ test "an out-of-stock day takes its place in the season" {
 }
 
 test "a trend carries on into the forecast, and days before the launch don't affect it" {
-  history = stock_out(each(0, 30)) + ramp(109, -1, 100)
-  expect summary(history) == "trend 4.3829: 9.2315 8.3422 7.4707"
+  history = stock_out(each(0, 30)) + ramp(129, -1, 100)
+  expect summary(history) == "trend 4.3829: 29.2315 28.3422 27.4707"
+}
+
+const four_weeks = Plan { ..weeks, horizon: 28 }
+
+// Sells 70 a week from day 94 on, and ten times that before.
+fn after_high_season(days: Size) -> List<F64?> {
+  week = [7.0, 7.0, 8.0, 9.0, 11.0, 17.0, 11.0]
+  List.filled_by(days, day => some(week[day % 7] * if day < 94 { 10.0 } else { 1.0 }))
+}
+
+test "four weeks after its sales drop, an item gets its level, whatever the horizon" {
+  horizon = each(1, 28)
+  found = made(after_high_season(122), Plan { ..weeks, horizon })
+  expect describe(found) == "level 89.7516:" + " 7.9045".repeat(horizon)
+}
+
+test "an item gets about what it sells on each night, three to four weeks after a drop" {
+  expect 140.0 <= made(after_high_season(each(114..=123)), four_weeks).units.sum() <= 560.0
+}
+
+test "a trend that's sliding to nothing neither wins nor is kept" {
+  found = keeping(ramp(109, -1, 100), each(none, some(Model.trend), some(Model.trend_season)), 100)
+  expect describe(found) == "level 16.6953: 10.1111 10.1111 10.1111"
 }
 
 test "an item that sold nothing lately is forecast at zero, and more withheld days help it" {
