@@ -29,6 +29,11 @@ pub fn forecast(history: [F64?], plan: Plan) -> Outcome {
 
   claim if result is :made(made) { made.typical_error >= 0.0 and made.typical_error.is_finite() }
 
+  // A trend never leaves an item that's still selling with next to nothing.
+  claim if result is :made(made) and made.model is :trend | :trend_season {
+    gives_half(made.model, history, plan)
+  }
+
   // The forecast and the error are those of the model that's named.
   claim if result is :made(made) {
     identical(some(made.units), models.predict(made.model, history, plan.season, plan.horizon))
@@ -103,6 +108,16 @@ spec fn beats(error: F64, other: F64, history: [F64?]) -> Bool {
   every day in history {
     if day is some(units) { error + 1e-12 * units.abs() < other }
   }
+}
+
+// Says that the model's forecast for the coming days is at least half of what the withheld days
+// sold, or half of what repeating last season would give.
+spec fn gives_half(model: Model, history: [F64?], plan: Plan) -> Bool {
+  coming = models.predict(model, history, plan.season, plan.withheld) else return false
+  sold = demand.total_of(demand.known(history).last_items(plan.withheld))
+  coming.sum() >= sold / 2.0
+    or (models.predict(:last_season, history, plan.season, plan.withheld) is some(repeated)
+      and coming.sum() >= repeated.sum() / 2.0)
 }
 
 spec fn has_forecast(model: Model, history: [F64?], plan: Plan) -> Bool {

@@ -345,3 +345,16 @@ test "a kept model costs no more than the allowance" (
   // The margin is a trillionth of the largest figure, which is at most 128. The rest is rounding.
   expect 100.0 * (found.typical_error - 129e-12) <= F64(100 + allowance) * winner.typical_error
 }
+
+// This looks only at the sales and the forecast that's written, whichever model gives it.
+test "an item that sells every day gets at least half of that, however far it dropped" (seed: u32) {
+  var rng = random.new(seed)
+  (days, days_since, times) = (100 + rng.below(100), 21 + rng.below(30), 2 + rng.below(30))
+  week = List.filled_by(7, _ => F64(10 + rng.below(10)))
+  history = List.filled_by(days, day => {
+    some(week[day % 7] * if day < days - days_since { F64(times) } else { 1.0 })
+  })
+
+  found = keeping(history, Model.all.get(rng.below(7)), rng.below(101), four_weeks)
+  expect found.units.sum() >= 4.0 * week.sum() / 2.0
+}

@@ -45,6 +45,11 @@ pub fn forecast_keeping(history: [F64?], plan: Plan, last_night: LastNight) -> O
       and beats(made.typical_error, withheld_error(:last_season, history, plan), history)
   }
 
+  // Nor does it leave an item that's still selling with next to nothing.
+  claim if result is :made(made) and made.model is :trend | :trend_season {
+    gives_half(made.model, history, plan)
+  }
+
   outcome = forecast(history, plan)
   prove if outcome is :made(best) {
     is_within(best.typical_error, best, last_night.allowance, history)
