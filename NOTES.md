@@ -17,9 +17,10 @@
 11. Running out of stock during a promotion never counts against its lift, whatever figure I pass for those days.
 12. A product with no model from last night gets exactly tonight's winner, whatever the allowance.
 13. But for the margin for rounding, my typical error is never more than the allowance above the winner's.
+14. When I get `trend` or `trend_season`, its forecast for the coming days is at least half of what the withheld days sold, or half of what repeating last season would give.
 
 ## Other rules
-An ordinary day is a past day that's in stock and not marked. The models treat a marked day as out of stock.
+An ordinary day is a past day that's in stock and not marked. The models treat a marked day as out of stock. The coming days are the next `Withheld` calendar days, whatever the horizon, and a rule about them compares ordinary forecasts, held at zero.
 
 - An item that sold nothing on the withheld days or in the season before them is forecast at zero, since nothing can beat last season there. If it was out of stock or marked on a day of that season, `last_season` takes that day from an earlier one, so the forecast may be above zero.
 - A negative figure is a day of net returns, and is used as it stands.
@@ -29,6 +30,7 @@ An ordinary day is a past day that's in stock and not marked. The models treat a
 - With a season of one day, the two seasonal models aren't tried.
 - The forecast begins on the day after the matrix's last, even if the item is out of stock then. It's of demand, supposing that there's stock.
 - A model whose predictions overflow is passed over for that row, with no flag, and the next best is used.
+- What the withheld days sold is net of their returns.
 - The models are judged on their forecasts after those are held at zero.
 - The typical error comes from the same days that chose the winner, so it tends to be a little low: by 5% on the made-up shop.
 - `Days` can be 0, and the other settings have to be at least 1. None can be over 2^56. The number of kinds is from 0 to 255.

@@ -121,7 +121,7 @@ On the third night `level` wins with an error of 4.16, but `season` is within 10
 
 Tonight's winner is found as it's described below. Last night's model is kept in its place if all of these hold:
 - Its typical error tonight is no more than the winner's times (1 + allowance / 100), plus the trillionth that's allowed for rounding.
-- It's tried for this row tonight, and its forecast doesn't overflow.
+- It's tried for this row tonight, and isn't passed over.
 - It's `last_season`, or it beats `last_season` by more than that trillionth. **No allowance keeps a model that's no better than repeating last season.**
 
 A kept model is fitted afresh to the whole row, and the forecast, the typical error and the name are its own. Lifts and flags don't depend on it. A flagged row's model isn't written, so with one slice it's still there for the next night.
@@ -139,6 +139,8 @@ The row's last `Withheld` in-stock days are set aside. Each model is fitted to t
 | `season` | A level, plus an amount for each day of the season |
 | `trend_season` | All three |
 | `intermittent` | The chance of a sale times its size (Teunter, Syntetos and Babai). It's tried if at least a quarter of all the row's in-stock days had no sale |
+
+A model is *passed over* if its predictions overflow, and the next best is used. So is `trend` or `trend_season`, if its forecast for the *coming days* totals under half of what the withheld days sold, and also under half of what `last_season` forecasts for them. The coming days are the next `Withheld` calendar days, whatever your horizon. That keeps a drop in sales from being carried on to zero. But sales can't always tell a drop from a slide, so **an item that really is sliding to nothing gets too much.**
 
 When a smoothing model is fitted, an out-of-stock day leaves its level and seasonal amounts where they are. It still fades the trend by 2%, and takes its place in the season. The withheld days are predicted as one forecast, by the calendar, so there the trend is added on every day, whatever stock-outs lie between them.
 
@@ -161,7 +163,8 @@ The proofs say how a forecast is worked out. They don't say that it's close to w
 
 **The choice of a model**
 - A model is chosen or kept over repeating last season only if its error on the withheld days is less, by more than the margin.
-- No other model that's tried beats the winner by more than the margin, unless its forecast overflows. Of two with exactly equal errors, the winner is never the lower one in the table of models.
+- No other model that's tried beats the winner by more than the margin, unless it's passed over. Of two with exactly equal errors, the winner is never the lower one in the table of models.
+- When you get `trend` or `trend_season`, won or kept, its forecast for the coming days is at least half of what the withheld days sold, or half of what `last_season` would give.
 - The seasonal models are tried whenever the season is over a day, `intermittent` when that table says, and the rest always.
 - A model's error is the root mean square miss on just the last `Withheld` in-stock days, each against its own day's prediction. The predictions are made from the earlier days, and don't depend on the withheld figures.
 

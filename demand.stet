@@ -39,6 +39,14 @@ pub spec fn known(demand: [F64?]) -> [F64] {
   if last is some(units) { before + [units] } else { before }
 }
 
+pub proof fn known_splits(demand: [F64?], start: Int) {
+  require 0 <= start <= demand.size
+
+  claim identical(known(demand), known(demand[..start]) + known(demand[start..]))
+
+  if start < demand.size { known_splits(demand[..demand.size - 1], start) }
+}
+
 pub spec fn total_of(figures: [F64]) -> F64 {
   last = figures.last() else return 0.0
   total_of(figures[..figures.size - 1]) + last
@@ -46,18 +54,24 @@ pub spec fn total_of(figures: [F64]) -> F64 {
 
 pub spec fn mean_of(figures: [F64]) -> F64 { total_of(figures) / F64(figures.size) }
 
+pub fn total(demand: [F64?]) -> F64 {
+  claim identical(result, total_of(known(demand)))
+
+  var sum = 0.0
+  for at, day in demand {
+    invariant identical(sum, total_of(known(demand[..at])))
+
+    if day is some(units) { sum += units }
+  }
+
+  sum
+}
+
 // Returns the mean of the known days, of which there has to be one.
 pub fn mean(demand: [F64?]) -> F64 {
   claim identical(result, mean_of(known(demand)))
 
-  var total = 0.0
-  for at, day in demand {
-    invariant identical(total, total_of(known(demand[..at])))
-
-    if day is some(units) { total += units }
-  }
-
-  total / F64(known_days(demand))
+  total(demand) / F64(known_days(demand))
 }
 
 // Returns where the last `count` known days begin. Counting only known days leaves something to

@@ -180,6 +180,13 @@ test "one large return is used as it stands, and can take the forecast to zero" 
 
 type Few = Int where 1 <= it <= 3
 
+fn trend_is_under_both_halves(history: [F64?], plan: Plan) -> Bool {
+  trend = models.predict(:trend, history, plan.season, plan.withheld) else return false
+  repeated = models.predict(:last_season, history, plan.season, plan.withheld) else return false
+  sold = history.filter_map(day => day).last_items(plan.withheld).sum()
+  2.0 * trend.sum() < min(sold, repeated.sum())
+}
+
 test "the winner is the best of the models" (days: List<i8?>, season: Few, withheld: Few) {
   // If the steady days come last, last season is perfect on them and no other model can win.
   (drawn, steady) = (days.map(day => day.map(units => F64(units))), List.filled(9, some(1.0)))
@@ -194,7 +201,9 @@ test "the winner is the best of the models" (days: List<i8?>, season: Few, withh
   }
 
   // A rival can lead by a trillionth of the largest figure, which is at most 128.
-  expect found.typical_error <= withheld_error(each(Model.level, :trend), history, plan) + 128e-12
+  rival = each(Model.level, :trend)
+  expect found.typical_error <= withheld_error(rival, history, plan) + 128e-12
+    or (rival is :trend and trend_is_under_both_halves(history, plan))
   expect history.has(some(0.0)) or found.model is not :intermittent
   expect season > 1 or found.model is not :season | :trend_season
 }

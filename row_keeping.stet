@@ -119,7 +119,7 @@ fn kept_forecast(
     return none
   }
 
-  units = try models.predict(model, history, plan.season, plan.horizon)
+  units = try refit(model, history, plan)
   Forecast { model, typical_error: error, units }
 }
 
