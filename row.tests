@@ -300,6 +300,21 @@ test "a rare item keeps the intermittent model" {
   expect describe(keeping(history, :intermittent, 0)) == "level 2.5981: 1.5117 1.5117 1.5117"
 }
 
+// Sells 5 on every tenth day of 70, from day `first` on.
+fn every_tenth_day(first: Int) -> List<F64?> {
+  List.filled_by(70, day => some(if day % 10 == first { 5.0 } else { 0.0 }))
+}
+
+test "a model that forecasts nothing isn't kept when the winner forecasts something" {
+  expect describe(keeping(every_tenth_day(2), :last_season, 10))
+    == "level 1.5465: 0.5233 0.5233 0.5233"
+}
+
+test "a model whose only sale is on a coming day past the horizon is kept" {
+  expect describe(keeping(every_tenth_day(9), :last_season, 100))
+    == "last_season 2.5000: 0.0000 0.0000 0.0000"
+}
+
 test "a model that only ties with last season isn't kept" {
   history = List.filled(70, some(each(0.0, 0.1, 7.0)))
   expect keeping(history, each(Model.all), each(0, 100)).model is :last_season
