@@ -382,3 +382,14 @@ test "an item that sells every day gets at least half of that, however far it dr
   found = keeping(history, Model.all.get(rng.below(7)), rng.below(101), four_weeks)
   expect found.units.sum() >= 4.0 * week.sum() / 2.0
 }
+
+test "keeping a model never takes a rare seller from something to nothing" (seed: u32) {
+  var rng = random.new(seed)
+  one_in = 5 + rng.below(30)
+  history = List.filled_by(70, _ => {
+    some(if rng.below(one_in) == 0 { F64(rng.below(8) - 2) } else { 0.0 })
+  })
+
+  found = keeping(history, each(Model.all), rng.below(101), four_weeks)
+  expect found.units.sum() > 0.0 or made(history, four_weeks).units.sum() == 0.0
+}

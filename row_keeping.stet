@@ -50,6 +50,11 @@ pub fn forecast_keeping(history: [F64?], plan: Plan, last_night: LastNight) -> O
     gives_half(made.model, history, plan)
   }
 
+  // It never gives nothing for the coming days when the winner would give something.
+  claim if result is :made(made) and usual is :made(winner) {
+    not gives_nothing(made.model, history, plan) or gives_nothing(winner.model, history, plan)
+  }
+
   outcome = forecast(history, plan)
   prove if outcome is :made(best) {
     is_within(best.typical_error, best, last_night.allowance, history)
@@ -138,6 +143,11 @@ spec fn qualifies(
     and is_within(error, winner, allowance, history)
     and (model is :last_season
       or beats(error, withheld_error(:last_season, history, plan), history))
+}
+
+spec fn gives_nothing(model: Model, history: [F64?], plan: Plan) -> Bool {
+  models.predict(model, history, plan.season, plan.withheld) is some(coming)
+    and every units in coming { units == 0.0 }
 }
 
 spec fn is_within(error: F64, winner: Forecast, allowance: Int, history: [F64?]) -> Bool {
