@@ -1,7 +1,7 @@
 # Notes
 
 ## Open questions
-- Should last night's model be kept when it's within the allowance, but no better than repeating last season? The ticket on keeping models would keep it. Rule 1 and SPEC.md forbid that, and the ticket doesn't name them, so the product gets tonight's winner. In particular, a night that `last_season` wins always gives `last_season`.
+None.
 
 ## Rules that must always hold
 1. I never get another model in place of "repeat last season" unless it did better on the withheld days, and not just by rounding. That goes for a model that's kept from last night too.
@@ -18,6 +18,7 @@
 12. A product with no model from last night gets exactly tonight's winner, whatever the allowance.
 13. But for the margin for rounding, my typical error is never more than the allowance above the winner's.
 14. When I get `trend` or `trend_season`, its forecast for the coming days is at least half of what the withheld days sold, or half of what repeating last season would give.
+15. Keeping a model never gives me nothing for the coming days when the winner would give me something.
 
 ## Other rules
 An ordinary day is a past day that's in stock and not marked. The models treat a marked day as out of stock. The coming days are the next `Withheld` calendar days, whatever the horizon, and a rule about them compares ordinary forecasts, held at zero.
@@ -37,5 +38,6 @@ An ordinary day is a past day that's in stock and not marked. The models treat a
 - With 0 kinds, any marks or room for lifts are a wrong size, even if the marks are all 0.
 - A marked day whose own usual figure is zero or less still counts toward its lift. Only the kind's total has to be above zero.
 - A lift multiplies, so a planned event leaves an ordinary forecast of zero at zero.
-- Even an allowance of 0 keeps last night's model when it ties with the winner, if rule 1 allows.
+- Even an allowance of 0 keeps last night's model when it ties with the winner, if the other conditions for keeping it hold.
+- Only a forecast of exactly zero counts as nothing. A model that gives a tiny amount can be kept.
 - An empty list of last night's models is a wrong size, unless there are no rows.

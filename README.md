@@ -123,6 +123,7 @@ Tonight's winner is found as it's described below. Last night's model is kept in
 - Its typical error tonight is no more than the winner's times (1 + allowance / 100), plus the trillionth that's allowed for rounding.
 - It's tried for this row tonight, and isn't passed over.
 - It's `last_season`, or it beats `last_season` by more than that trillionth. **No allowance keeps a model that's no better than repeating last season.**
+- Its forecast isn't zero on all of the next `Withheld` days, unless the winner's is too.
 
 A kept model is fitted afresh to the whole row, and the forecast, the typical error and the name are its own. Lifts and flags don't depend on it. A flagged row's model isn't written, so with one slice it's still there for the next night.
 
@@ -169,9 +170,10 @@ The proofs say how a forecast is worked out. They don't say that it's close to w
 - A model's error is the root mean square miss on just the last `Withheld` in-stock days, each against its own day's prediction. The predictions are made from the earlier days, and don't depend on the withheld figures.
 
 **Last night's model**
-- It's kept exactly when the three conditions under "Keeping last night's model" hold, in floating point. Otherwise the answer is the winner's.
+- It's kept exactly when the four conditions under "Keeping last night's model" hold, in floating point. Otherwise the answer is the winner's.
 - A row with no model from last night gets exactly the winner's answer, whatever the allowance.
 - The typical error is never above the winner's by more than the allowance plus the margin.
+- Keeping a model never gives you nothing for the coming days when the winner would give you something.
 
 **Out-of-stock days**
 - `last_season` repeats the latest in-stock figure for each day of the season, or the mean of the in-stock days if there's none. A negative figure is repeated as zero.
@@ -197,7 +199,7 @@ The proofs say how a forecast is worked out. They don't say that it's close to w
 
 ## What's only tested
 - That each model's daily update is the published one. The code is proved to follow the formulas in its claims, with whichever of its listed weights best predict each next in-stock day. But the claims share the code's constants: the lists of weights, the 2% fade, the 28 days that set the starting level, and the order of the models. Tests compare each update with the textbook's on generated histories, and check how the weights are combined. They use the code's way of choosing starting values, so they don't show that it's a good one.
-- The two ways to a forecast of zero that are described under "Running it". They aren't the only ones: a rare seller can get zeros even if it sold on a withheld day, and more often if models are kept.
+- The two ways to a forecast of zero that are described under "Running it". They aren't the only ones: a rare seller can get zeros even if it sold on a withheld day.
 - That rounding stays below the margin, and that two smoothing models whose errors differ by less than that go by their order in the table.
 - On the made-up shop of 50,000 products, the error on days that the library never saw is about a quarter less than that of repeating last week. That's with a season of 7 days. With a yearly season, a rising or falling item's forecast can be far off (see REVIEWS.md). It hasn't been tried on real sales.
 - That rounding doesn't spoil a lift when sales are whole numbers. Tests compare those lifts with exact fractions. Fractional sales and returns that should cancel, such as 0.1, 0.2 and −0.3, can give a lift of 100 in place of 1.

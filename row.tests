@@ -315,6 +315,14 @@ test "a model whose only sale is on a coming day past the horizon is kept" {
     == "last_season 2.5000: 0.0000 0.0000 0.0000"
 }
 
+test "a model that forecasts nothing is kept when the winner does too" {
+  var history = noisy(_ => 5.0)
+  history[209] = -3000.0
+  (winner, kept) = (made(history, four_weeks), keeping(history, :level, 100, four_weeks))
+  expect winner.model is :trend and winner.units == [0.0; 28]
+  expect kept.model is :level and kept.units == [0.0; 28]
+}
+
 test "a model that only ties with last season isn't kept" {
   history = List.filled(70, some(each(0.0, 0.1, 7.0)))
   expect keeping(history, each(Model.all), each(0, 100)).model is :last_season

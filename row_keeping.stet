@@ -124,8 +124,19 @@ fn kept_forecast(
     return none
   }
 
+  // An item that's forecast at zero is never ordered, which the errors don't allow for.
+  if is_all_zeros(model, history, plan) and not is_all_zeros(winner.model, history, plan) {
+    return none
+  }
+
   units = try refit(model, history, plan)
   Forecast { model, typical_error: error, units }
+}
+
+fn is_all_zeros(model: Model, history: [F64?], plan: Plan) -> Bool {
+  claim result == gives_nothing(model, history, plan)
+
+  coming_days(model, history, plan) is some(coming) and coming.all(units => units == 0.0)
 }
 
 spec fn qualifies(
@@ -143,6 +154,7 @@ spec fn qualifies(
     and is_within(error, winner, allowance, history)
     and (model is :last_season
       or beats(error, withheld_error(:last_season, history, plan), history))
+    and (not gives_nothing(model, history, plan) or gives_nothing(winner.model, history, plan))
 }
 
 spec fn gives_nothing(model: Model, history: [F64?], plan: Plan) -> Bool {
