@@ -155,6 +155,34 @@ test "a trend that's sliding to nothing neither wins nor is kept" {
   expect describe(found) == "level 16.6953: 10.1111 10.1111 10.1111"
 }
 
+// Returns the largest miss of the forecast that follows `history`, for an item that sells `units`.
+fn worst_miss(history: [F64?], plan: Plan, units: fn(Int) -> Int) -> F64 {
+  found = made(history, plan)
+  misses = List.filled_by(plan.horizon, ahead => {
+    (found.units[ahead] - F64(units(history.size + ahead))).abs()
+  })
+
+  misses.max() else panic("the horizon is at least a day")
+}
+
+fn on_saturday(day: Int, units: Int) -> Int {
+  if day % 7 == 5 { units } else { 0 }
+}
+
+// Changes by `step` every ten days, and sells `busy` more on Saturdays.
+fn drifting(day: Int, first: Int, step: Int, busy: Int) -> Int {
+  first + step * (day / 10) + on_saturday(day, busy)
+}
+
+test "with a yearly season, a falling or rising item carries on from what it sells now" {
+  (first, step) = each((130, -1), (20, 1))
+  left_out = each(0, 14, 100)
+  history = List.filled_by(1092, day => some(F64(drifting(day, first, step, 100))))
+  plan = Plan { season: 364, withheld: 28, horizon: 21 }
+  expect worst_miss(history[left_out..], plan, day => drifting(left_out + day, first, step, 100))
+    <= 3.0
+}
+
 test "an item that sold nothing lately is forecast at zero, and more withheld days help it" {
   // It sells every tenth day, until the last five weeks.
   history = List.filled_by(210, day => some(if day % 10 == 4 and day < 175 { 5.0 } else { 0.0 }))
