@@ -183,6 +183,26 @@ test "with a yearly season, a falling or rising item carries on from what it sel
     <= 3.0
 }
 
+// Two years in which the only Sunday in stock is the last day.
+fn until_the_first_sunday(units: fn(Int) -> Int) -> List<F64?> {
+  List.filled_by(728, day => if day % 7 == 6 and day < 727 { none } else { some(F64(units(day))) })
+}
+
+const one_week = Plan { ..weeks, horizon: 7 }
+
+test "a shop's first Sunday leaves the week as it was, a year after sales dropped" {
+  history = until_the_first_sunday(day => {
+    (if day < 364 { 100 } else { 20 }) + day % 3 + on_saturday(day, 20)
+  })
+
+  expect worst_miss(history, one_week, day => 21 + on_saturday(day, 20)) <= 3.0
+}
+
+test "a shop's first Sunday leaves the week as it was, after a steady decline" {
+  history = until_the_first_sunday(day => drifting(day, 100, -1, 30))
+  expect worst_miss(history, one_week, day => drifting(day, 100, -1, 30)) <= 3.0
+}
+
 test "an item that sold nothing lately is forecast at zero, and more withheld days help it" {
   // It sells every tenth day, until the last five weeks.
   history = List.filled_by(210, day => some(if day % 10 == 4 and day < 175 { 5.0 } else { 0.0 }))
