@@ -1,3 +1,5 @@
+import random
+
 fn days(count: Size, units: fn(Int) -> F64) -> List<F64?> {
   List.filled_by(count, day => some(units(day)))
 }
@@ -144,4 +146,51 @@ test "a stock-out of any length moves tomorrow's forecast by at most a day's tre
   // A season of the forecast adds at least one day's trend, faded once more than tomorrow's.
   most_trend = (before[period] - before[0]).abs() / 0.98
   expect (after[0] - before[0]).abs() <= most_trend + 1e-9
+}
+
+// The next two tests make up sales from a level and a pattern, and look only at the forecast.
+test "a level that drifts puts no step in the forecast, wherever the history begins" (seed: u32) {
+  var rng = random.new(seed)
+  period = 100 + rng.below(300)
+  size = 2 * period + rng.below(2 * period)
+  pattern = List.filled_by(period, _ => 100.0 * rng.float())
+
+  // The level's slope goes evenly from one of these to the other, so it's never over a unit a day.
+  (first_slope, last_slope) = (2.0 * rng.float() - 1.0, 2.0 * rng.float() - 1.0)
+  history = days(size, day => {
+    mean_slope = first_slope + (last_slope - first_slope) * F64(day) / F64(2 * size)
+    2000.0 + mean_slope * F64(day) + pattern[day % period]
+  })
+
+  // Over a whole season, the forecast passes the anniversary of the first day.
+  predicted = predict(each(season, trend_season), history, period, period)
+  var previous = history[size - 1].map(units => units - pattern[(size - 1) % period]) else 0.0
+  for ahead, units in predicted {
+    base = units - pattern[(size + ahead) % period]
+    expect (base - previous).abs() <= 10.0
+    previous = base
+  }
+}
+
+test "a day of the season gets its own amount, whenever it was in stock" (seed: u32) {
+  var rng = random.new(seed)
+  (period, seasons) = (2 + rng.below(13), 100)
+  pattern = List.filled_by(period, _ => 50.0 * rng.float())
+  (before, after, change) = (200.0 * rng.float(), 200.0 * rng.float(), rng.below(30 * period))
+  var history = days(seasons * period, day => {
+    pattern[day % period] + if day < 40 * period + change { before } else { after }
+  })
+
+  // Each day but one is always in stock, or only for a few seasons at the start or at the end.
+  for phase in 1..period {
+    (few, when) = (1 + rng.below(5), rng.below(3))
+    for at in 0..seasons {
+      if (when == 1 and at >= few) or (when == 2 and at < seasons - few) {
+        history[at * period + phase] = none
+      }
+    }
+  }
+
+  predicted = predict(each(season, trend_season), history, period, period)
+  expect are_near(predicted, pattern.map(amount => after + amount), 3.0)
 }
