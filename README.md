@@ -111,9 +111,9 @@ for night := range 4 {
 }
 ```
 ```text
-season 4.59 [13.6 14.6 14.3]
-season 4.57 [15.0 14.7 14.4]
-season 4.54 [14.9 14.6 14.3]
+season 4.52 [13.9 14.8 14.6]
+season 4.52 [15.3 15.0 14.6]
+season 4.57 [15.1 14.8 14.4]
 level 3.79 [16.9 16.9 16.9]
 ```
 
@@ -142,6 +142,12 @@ The row's last `Withheld` in-stock days are set aside. Each model is fitted to t
 | `intermittent` | The chance of a sale times its size (Teunter, Syntetos and Babai). It's tried if at least a quarter of all the row's in-stock days had no sale |
 
 A model is *passed over* if its predictions overflow, and the next best is used. So is `trend` or `trend_season`, if its forecast for the *coming days* totals under half of what the withheld days sold, and also under half of what `last_season` forecasts for them. The coming days are the next `Withheld` calendar days, whatever your horizon. That keeps a drop in sales from being carried on to zero. But sales can't always tell a drop from a slide, so **an item that really is sliding to nothing gets too much.**
+
+The two seasonal models start each day of the season from how far its in-stock days were above the level *of their own time*, so that a rise or fall isn't taken for part of the pattern:
+- Seasons are counted back from the last in-stock day, leaving out the whole seasons of any stock-out.
+- A season's level comes from comparing each of its in-stock days with the same day of the nearest newer season that has it. With no such day, it's the next newer season's.
+- The level runs straight from the middle of one season to the next, and carries on at both ends.
+- Days count for less and less over the last season at each end of the history. So the time of year at which it begins puts no step in the forecast.
 
 When a smoothing model is fitted, an out-of-stock day leaves its level and seasonal amounts where they are. It still fades the trend by 2%, and takes its place in the season. The withheld days are predicted as one forecast, by the calendar, so there the trend is added on every day, whatever stock-outs lie between them.
 
@@ -201,7 +207,7 @@ The proofs say how a forecast is worked out. They don't say that it's close to w
 - That each model's daily update is the published one. The code is proved to follow the formulas in its claims, with whichever of its listed weights best predict each next in-stock day. But the claims share the code's constants: the lists of weights, the 2% fade, the 28 days that set the starting level, and the order of the models. Tests compare each update with the textbook's on generated histories, and check how the weights are combined. They use the code's way of choosing starting values, so they don't show that it's a good one.
 - The two ways to a forecast of zero that are described under "Running it". They aren't the only ones: a rare seller can get zeros even if it sold on a withheld day.
 - That rounding stays below the margin, and that two smoothing models whose errors differ by less than that go by their order in the table.
-- On the made-up shop of 50,000 products, the error on days that the library never saw is about a quarter less than that of repeating last week. That's with a season of 7 days. With a yearly season, a rising or falling item's forecast can be far off (see REVIEWS.md). It hasn't been tried on real sales.
+- On the made-up shop of 50,000 products, the error on days that the library never saw is about a quarter less than that of repeating last week. That's with a season of 7 days. It hasn't been tried on real sales.
 - That rounding doesn't spoil a lift when sales are whole numbers. Tests compare those lifts with exact fractions. Fractional sales and returns that should cancel, such as 0.1, 0.2 and −0.3, can give a lift of 100 in place of 1.
 - With the made-up shop's sales tripled one week in eight, the planned promotions get within 2% of what they need in all.
 - On the made-up shop's second night, an allowance of 5 leaves under a fifth as many changes of model.

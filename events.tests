@@ -98,10 +98,11 @@ test "a mark above the kinds comes first, then too little history, then a bad fi
 test "a kept model's forecast is lifted" {
   var product = selling(70, day => 10 + day % 11).marked(35, 35, 1, 32.25)
   product.planned = [0, 1, 0]
-  product.last_night = LastNight { model: :season, allowance: 20 }
+  expect product.made().0.model is :trend
+  product.last_night = LastNight { model: :last_season, allowance: 50 }
   (found, learned) = product.made()
-  expect found.model is :season and rounded(found.typical_error) == "3.5747"
-  expect found.units.map(rounded) == ["15.2752", "29.6647", "14.7318"]
+  expect found.model is :last_season and rounded(found.typical_error) == "4.0311"
+  expect found.units == [18.0, 38.0, 20.0]
   expect learned[0] == Lift { factor: 2.0, days: 1 }
 }
 

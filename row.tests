@@ -124,7 +124,7 @@ test "the withheld days are predicted by the calendar, across a stock-out among 
 
 test "an out-of-stock day takes its place in the season" {
   history = List.filled_by(70, day => some(F64(105 - day + 5 * (day % 7)))) + stock_out(10)
-  expect summary(history) == "trend_season 8.4279: 51.8295 55.7334 59.4856"
+  expect summary(history) == "trend_season 5.6483: 50.5847 54.9105 59.2562"
 }
 
 test "a trend carries on into the forecast, and days before the launch don't affect it" {
@@ -326,8 +326,8 @@ test "a product with no model from last night gets the winner" {
 }
 
 test "last night's model is kept just when its error is within the allowance" {
-  expect describe(keeping(elevens, :season, 8)) == "season 3.5939: 14.9567 14.8570 14.7564"
-  expect describe(keeping(elevens, :season, 7)) == usual_answer
+  expect describe(keeping(elevens, :season, 23)) == "season 4.0971: 15.1958 14.8810 14.5587"
+  expect describe(keeping(elevens, :season, 22)) == usual_answer
 }
 
 test "last season can be kept too" {

@@ -4,7 +4,8 @@
 
 part smoothing_spec
 
-import ../demand { known, mean_of, total_of }
+import ../demand { mean_of, total_of }
+import ./offsets { offsets_of, opening_offsets }
 
 const lanes = 16
 
@@ -81,40 +82,6 @@ pub fn predict(weights: Family, history: [F64?], season_days: Size, horizon: Siz
   }
 
   days
-}
-
-// Returns how far each day of the season is above the mean, or 0 for one that's never known.
-fn opening_offsets(history: [F64?], season_days: Size) -> List<F64> {
-  require season_days >= 1
-
-  claim result.size == season_days
-  claim identical(result, offsets_of(history, season_days))
-
-  mean = demand.mean(history)
-  List.filled_by(season_days, phase => opening_offset(history, season_days, phase, mean))
-}
-
-fn opening_offset(history: [F64?], season_days: Size, phase: Size, mean: F64) -> F64 {
-  require phase < season_days
-
-  claim identical(result, offset_of(history, season_days, phase, mean))
-
-  var total = 0.0, count = 0, day: Int = phase
-  while day < history.size {
-    invariant day % season_days == phase
-    invariant count == excesses_on(history[..min(day, history.size)], season_days, phase, mean).size
-    invariant identical(
-      total,
-      total_of(excesses_on(history[..min(day, history.size)], season_days, phase, mean)),
-    )
-
-    if history[day] is some(units) { (total, count) = (total + (units - mean), count + 1) }
-    spec next = min(day + season_days, history.size)
-    proof other_days_add_nothing(history, season_days, phase, mean, day + 1, next)
-    day += season_days
-  }
-
-  if count == 0 { 0.0 } else { total / F64(count) }
 }
 
 fn opening_level(history: [F64?], offsets: [F64]) -> F64 {

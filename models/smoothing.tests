@@ -79,12 +79,7 @@ fn plain_fit(
     if actual is some(units) { known.push((day, units)) }
   }
 
-  mean = plain_mean(known.map(((_, units)) => units))
-  var s = List.filled_by(period, phase => {
-    same = known.filter(((day, _)) => day % period == phase).map(((_, units)) => units)
-    if is_seasonal and not same.is_empty() { plain_mean(same) - mean } else { 0.0 }
-  })
-
+  var s = if is_seasonal { plain_offsets(known, period) } else { List.filled(period, 0.0) }
   var l = plain_mean(known.first_items(28).map(((day, units)) => units - s[day % period]))
   var b = 0.0, error = 0.0, forecast = List<F64>()
   for day in 0..history.size + horizon {
@@ -105,6 +100,42 @@ fn plain_fit(
   }
 
   (error, forecast)
+}
+
+// Works from the README's words, on each in-stock day and its figure.
+fn plain_offsets(known: [(Int, F64)], period: Size) -> List<F64> {
+  // A day's age leaves out the whole seasons of each stock-out since.
+  var ages = List.filled(known.size, 0)
+  for at in reverse 1..known.size {
+    ages[at - 1] = ages[at] + (known[at].0 - known[at - 1].0 - 1) % period + 1
+  }
+
+  // A season's level is a newer one's, plus the mean change since then on the days that they share.
+  var levels = List<F64>()
+  for number in 0..=ages[0] / period {
+    var changed = List<F64>()
+    for at, age in ages {
+      newer = ages.find_where(other => other < age and other % period == age % period) else continue
+      if age / period == number {
+        changed.push(levels[ages[newer] / period] + known[at].1 - known[newer].1)
+      }
+    }
+
+    levels.push(if changed.is_empty() { levels.last() else 0.0 } else { plain_mean(changed) })
+  }
+
+  // Each day's excess is listed as many times as its weight.
+  var excesses = List.filled(period, List<F64>())
+  for at, age in ages {
+    position = (F64(age) - F64(period - 1) / 2.0) / F64(period)
+    from = position.to_int_clamped(0, max(levels.size - 2, 0))
+    rise = levels[min(from + 1, levels.size - 1)] - levels[from]
+    excess = known[at].1 - levels[from] - (position - F64(from)) * rise
+    excesses[known[at].0 % period].grow_by(min(1 + min(age, ages[0] - age), period), excess)
+  }
+
+  center = plain_mean(excesses.flatten())
+  excesses.map(own => if own.is_empty() { 0.0 } else { plain_mean(own) - center })
 }
 
 fn plain_mean(xs: [F64]) -> F64 {
@@ -146,6 +177,22 @@ test "a stock-out of any length moves tomorrow's forecast by at most a day's tre
   // A season of the forecast adds at least one day's trend, faded once more than tomorrow's.
   most_trend = (before[period] - before[0]).abs() / 0.98
   expect (after[0] - before[0]).abs() <= most_trend + 1e-9
+}
+
+test "whole seasons out of stock change no seasonal forecast, wherever they fall" (
+  before: List<u8?>,
+  after: List<u8?>,
+  period: Period,
+  seasons_out: u8,
+) {
+  (start, end) = (
+    before.map(day => day.map(units => F64(units))),
+    [some(1.0)] + after.map(day => day.map(units => F64(units))),
+  )
+  stock_out = List<F64?>.filled(period * seasons_out, none)
+  usual = predict(season, start + end, period, 10)
+  expect predict(season, start + stock_out + end, period, 10) == usual
+  expect predict(season, List<F64?>.filled(seasons_out, none) + start + end, period, 10) == usual
 }
 
 // The next two tests make up sales from a level and a pattern, and look only at the forecast.

@@ -5,7 +5,7 @@ part of smoothing
 
 // Says that `days` carry on from the lane that best predicted the known days.
 pub spec fn is_forecast(weights: Family, history: [F64?], season_days: Int, days: [F64]) -> Bool {
-  require season_days >= 1, history.size <= 1 << 56
+  require 1 <= season_days <= 1 << 56, history.size <= 1 << 56
 
   any best in 0..lanes {
     is_best_lane(weights, best, history, season_days)
@@ -14,7 +14,7 @@ pub spec fn is_forecast(weights: Family, history: [F64?], season_days: Int, days
 }
 
 spec fn is_best_lane(weights: Family, best: Int, history: [F64?], season_days: Int) -> Bool {
-  require 0 <= best < lanes, season_days >= 1, history.size <= 1 << 56
+  require 0 <= best < lanes, 1 <= season_days <= 1 << 56, history.size <= 1 << 56
 
   every k in 0..lanes {
     other = fitted(weights, k, history, season_days).squared_error
@@ -34,7 +34,7 @@ spec fn carries_on(lane: Lane, first_day: Int, days: [F64]) -> Bool {
 spec data Lane { level: F64, trend: F64, offsets: List<F64>, squared_error: F64 }
 
 spec fn fitted(weights: Family, k: Int, history: [F64?], season_days: Int) -> Lane {
-  require 0 <= k < lanes, season_days >= 1, history.size <= 1 << 56
+  require 0 <= k < lanes, 1 <= season_days <= 1 << 56, history.size <= 1 << 56
 
   claim result.offsets.size >= 1
 
@@ -77,32 +77,6 @@ spec fn a_day_later(lane: Lane) -> Lane {
 
 spec fn days_later(lane: Lane, days: Int) -> Lane {
   if days <= 0 { lane } else { a_day_later(days_later(lane, days - 1)) }
-}
-
-spec fn offsets_of(history: [F64?], season_days: Int) -> [F64] {
-  require season_days >= 1, history.size <= 1 << 56
-
-  range_list(0, season_days)
-    .map(phase => offset_of(history, season_days, phase, mean_of(known(history))))
-}
-
-spec fn offset_of(history: [F64?], season_days: Int, phase: Int, mean: F64) -> F64 {
-  require season_days >= 1, history.size <= 1 << 56
-
-  excesses = excesses_on(history, season_days, phase, mean)
-  if excesses.is_empty() { 0.0 } else { mean_of(excesses) }
-}
-
-// How far above the mean each known day was, of those that fall on this day of the season.
-spec fn excesses_on(history: [F64?], season_days: Int, phase: Int, mean: F64) -> [F64] {
-  require season_days >= 1
-
-  claim result.size <= history.size
-
-  last = history.last() else return []
-  day = history.size - 1
-  before = excesses_on(history[..day], season_days, phase, mean)
-  if day % season_days == phase and last is some(units) { before + [units - mean] } else { before }
 }
 
 spec fn level_of(history: [F64?], offsets: [F64]) -> F64 {
@@ -161,27 +135,6 @@ pub proof fn a_stock_out_moves_no_level(
     before = lane_after(weights, k, history[..first], first_level, first_offsets)
     after = lane_after(weights, k, history, first_level, first_offsets)
     identical(after, Lane { ..before, trend: after.trend })
-  }
-}
-
-proof fn other_days_add_nothing(
-  history: [F64?],
-  season_days: Int,
-  phase: Int,
-  mean: F64,
-  from: Int,
-  to: Int,
-) {
-  require season_days >= 1, 0 <= from <= to <= history.size
-  require every day in from..to { day % season_days != phase }
-
-  claim identical(
-    excesses_on(history[..to], season_days, phase, mean),
-    excesses_on(history[..from], season_days, phase, mean),
-  )
-
-  if from < to {
-    other_days_add_nothing(history, season_days, phase, mean, from, to - 1)
   }
 }
 

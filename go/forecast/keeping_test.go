@@ -12,7 +12,7 @@ import (
 
 const (
 	usualAnswer  = "written trend 3.3510 [14.7911 14.7920 14.7930]"
-	seasonAnswer = "written season 3.5939 [14.9567 14.8570 14.7564]"
+	seasonAnswer = "written season 4.0971 [15.1958 14.8810 14.5587]"
 )
 
 // elevens returns rows whose day d sells 10 + (d mod 11), and a mask with every day in stock.
@@ -38,8 +38,8 @@ func TestAModelIsKeptWithinTheAllowance(t *testing.T) {
 		want      []string
 	}{
 		{LastNight{NoModels(1), 10}, []string{usualAnswer}},
-		{LastNight{[]Model{Season}, 8}, []string{seasonAnswer}},
-		{LastNight{[]Model{Season}, 7}, []string{usualAnswer}},
+		{LastNight{[]Model{Season}, 23}, []string{seasonAnswer}},
+		{LastNight{[]Model{Season}, 22}, []string{usualAnswer}},
 		{LastNight{[]Model{LastSeason}, 28}, []string{"written last_season 4.2720 [18.0000 19.0000 20.0000]"}},
 		{LastNight{[]Model{LastSeason}, 27}, []string{usualAnswer}},
 		{LastNight{[]Model{Intermittent, 200}, 100}, []string{usualAnswer, usualAnswer}},
@@ -61,10 +61,10 @@ func TestAKeptModelIsLifted(t *testing.T) {
 	events := Events{Kinds: 1, Marks: make([]uint8, 73)}
 	sales[35], events.Marks[35], events.Marks[71] = 32.25, 1, 1
 	out, lifts := markedOutput(1, 3), blankLifts(1, 1)
-	if err := RunKeepingModels(tenWeeks, sales, outOfStock, events, LastNight{[]Model{Season}, 20}, out, lifts); err != nil {
+	if err := RunKeepingModels(tenWeeks, sales, outOfStock, events, LastNight{[]Model{LastSeason}, 50}, out, lifts); err != nil {
 		t.Fatal(err)
 	}
-	if got := fmt.Sprint(answers(out)[0], lifts); got != "written season 3.5747 [15.2752 29.6647 14.7318]{[2] [1]}" {
+	if got := fmt.Sprint(answers(out)[0], lifts); got != "written last_season 4.0311 [18.0000 38.0000 20.0000]{[2] [1]}" {
 		t.Errorf("got %s", got)
 	}
 }
@@ -76,7 +76,7 @@ func TestOneListServesBothNights(t *testing.T) {
 	}
 	out := markedOutput(3, 3)
 	out.Models = []Model{Season, 200, Level}
-	if err := RunKeepingModels(tenWeeks, sales, outOfStock, Events{}, LastNight{out.Models, 8}, out, Lifts{}); err != nil {
+	if err := RunKeepingModels(tenWeeks, sales, outOfStock, Events{}, LastNight{out.Models, 23}, out, Lifts{}); err != nil {
 		t.Fatal(err)
 	}
 	want := []string{seasonAnswer, usualAnswer, "too_little_history level -1.0000 [-1.0000 -1.0000 -1.0000]"}
