@@ -113,7 +113,7 @@ for night := range 4 {
 ```text
 season 4.52 [13.9 14.8 14.6]
 season 4.52 [15.3 15.0 14.6]
-season 4.57 [15.1 14.8 14.4]
+season 4.56 [15.1 14.8 14.4]
 level 3.79 [16.9 16.9 16.9]
 ```
 
@@ -148,6 +148,8 @@ The two seasonal models start each day of the season from how far its in-stock d
 - A season's level comes from comparing each of its in-stock days with the same day of the nearest newer season that has it. With no such day, it's the next newer season's.
 - The level runs straight from the middle of one season to the next, and carries on at both ends.
 - Days count for less and less over the last season at each end of the history. So the time of year at which it begins puts no step in the forecast.
+
+In the fit, a day's seasonal amount learns from its miss less the mean miss of about the last season. So a change of level stays out of the amounts, and also reaches a day of the season that was out of stock meanwhile.
 
 When a smoothing model is fitted, an out-of-stock day leaves its level and seasonal amounts where they are. It still fades the trend by 2%, and takes its place in the season. The withheld days are predicted as one forecast, by the calendar, so there the trend is added on every day, whatever stock-outs lie between them.
 
@@ -204,7 +206,7 @@ The proofs say how a forecast is worked out. They don't say that it's close to w
 `last_season` is proved never to overflow, but the other models aren't. Their predictions are checked, and one that isn't finite takes that model out of the running for that row.
 
 ## What's only tested
-- That each model's daily update is the published one. The code is proved to follow the formulas in its claims, with whichever of its listed weights best predict each next in-stock day. But the claims share the code's constants: the lists of weights, the 2% fade, the 28 days that set the starting level, and the order of the models. Tests compare each update with the textbook's on generated histories, and check how the weights are combined. They use the code's way of choosing starting values, so they don't show that it's a good one.
+- That each model's daily update is the published one, but for the mean miss that's kept out of the seasonal amounts. The code is proved to follow the formulas in its claims, with whichever of its listed weights best predict each next in-stock day. But the claims share the code's constants: the lists of weights, the 2% fade, the 28 days that set the starting level, and the order of the models. Tests compare each update with the textbook's on generated histories, and check how the weights are combined. They use the code's way of choosing starting values, so they don't show that it's a good one.
 - The two ways to a forecast of zero that are described under "Running it". They aren't the only ones: a rare seller can get zeros even if it sold on a withheld day.
 - That rounding stays below the margin, and that two smoothing models whose errors differ by less than that go by their order in the table.
 - On the made-up shop of 50,000 products, the error on days that the library never saw is about a quarter less than that of repeating last week. That's with a season of 7 days. It hasn't been tried on real sales.

@@ -201,7 +201,7 @@ test "each row keeps its own model from last night" {
   var output = blank_output(3)
   output.keep([number_of(:last_season), 255, number_of(:season)], 28)
   expect output.chosen == [:last_season, :trend, :season]
-  expect output.errors.map(error => error.to_fixed(4)) == ["4.2720", "3.3510", "4.0971"]
+  expect output.errors.map(error => error.to_fixed(4)) == ["4.2720", "3.3510", "4.0975"]
   expect output.forecasts[..3] == [18.0, 19.0, 20.0]
 }
 

@@ -124,7 +124,7 @@ test "the withheld days are predicted by the calendar, across a stock-out among 
 
 test "an out-of-stock day takes its place in the season" {
   history = List.filled_by(70, day => some(F64(105 - day + 5 * (day % 7)))) + stock_out(10)
-  expect summary(history) == "trend_season 5.6483: 50.5847 54.9105 59.2562"
+  expect summary(history) == "trend_season 5.6318: 50.5789 54.9080 59.2581"
 }
 
 test "a trend carries on into the forecast, and days before the launch don't affect it" {
@@ -326,7 +326,7 @@ test "a product with no model from last night gets the winner" {
 }
 
 test "last night's model is kept just when its error is within the allowance" {
-  expect describe(keeping(elevens, :season, 23)) == "season 4.0971: 15.1958 14.8810 14.5587"
+  expect describe(keeping(elevens, :season, 23)) == "season 4.0975: 15.1819 14.8692 14.5469"
   expect describe(keeping(elevens, :season, 22)) == usual_answer
 }
 

@@ -53,8 +53,9 @@ const damping = 0.98
 // The level starts at the mean of this many known days.
 const opening_days = 28
 
-// Where each lane stands after the history. `offsets` has what each day of the season adds.
-type Fit { level: Lanes, trend: Lanes, offsets: List<Lanes>, squared_error: Lanes }
+// Where each lane stands after the history. `offsets` has what each day of the season adds, and
+// `lag` is the mean miss over about the last season of known days.
+type Fit { level: Lanes, trend: Lanes, offsets: List<Lanes>, lag: Lanes, squared_error: Lanes }
 
 pub fn predict(weights: Family, history: [F64?], season_days: Size, horizon: Size) -> List<F64> {
   require season_days >= 1
@@ -106,6 +107,9 @@ fn opening_level(history: [F64?], offsets: [F64]) -> F64 {
 
 // An unknown day fades the trend and takes its place in the season, but doesn't move the level,
 // since nobody saw whether the trend went on.
+//
+// An offset learns only from how its day's miss differs from the lag. Otherwise the offsets would
+// take up part of each change in the level, and leave behind a day that was out of stock meanwhile.
 simd fn smooth(weights: Family, history: [F64?], first_level: F64, first_offsets: [F64]) -> Fit {
   require first_offsets.size >= 1
 
@@ -116,10 +120,12 @@ simd fn smooth(weights: Family, history: [F64?], first_level: F64, first_offsets
 
   var levels = [first_level; lanes], trends = [0.0; lanes], squared_error = [0.0; lanes]
   var offsets = first_offsets.map(offset => [offset; lanes]), phase = 0
+  var lags = [0.0; lanes]
+  lag_weight = 1.0 / F64(first_offsets.size)
   for at, day in history {
     invariant offsets.size == first_offsets.size and phase == at % offsets.size
     invariant every k in 0..lanes {
-      fit = Fit { level: levels, trend: trends, offsets, squared_error }
+      fit = Fit { level: levels, trend: trends, offsets, lag: lags, squared_error }
       has_lane(fit, k, lane_after(weights, k, history[..at], first_level, first_offsets))
     }
 
@@ -133,7 +139,8 @@ simd fn smooth(weights: Family, history: [F64?], first_level: F64, first_offsets
         squared_error[k] += miss * miss
         levels[k] += weights.level[k] * miss
         trends[k] += weights.trend[k] * miss
-        today[k] += weights.season[k] * miss
+        today[k] += weights.season[k] * (miss - lags[k])
+        lags[k] += lag_weight * (miss - lags[k])
       }
 
       offsets[phase] = today
@@ -142,5 +149,5 @@ simd fn smooth(weights: Family, history: [F64?], first_level: F64, first_offsets
     phase = if phase + 1 == offsets.size { 0 } else { phase + 1 }
   }
 
-  Fit { level: levels, trend: trends, offsets, squared_error }
+  Fit { level: levels, trend: trends, offsets, lag: lags, squared_error }
 }

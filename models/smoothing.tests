@@ -64,7 +64,8 @@ test "the season keeps its place when the history isn't whole seasons" {
 }
 
 // The textbook's recurrences, in their weighted-average form, for one choice of weights. They skip
-// an out-of-stock day, which only fades the trend. Returns the squared error and the forecast.
+// an out-of-stock day, which only fades the trend, and keep the recent mean miss out of the season.
+// Returns the squared error and the forecast.
 fn plain_fit(
   history: [F64?],
   period: Size,
@@ -81,7 +82,7 @@ fn plain_fit(
 
   var s = if is_seasonal { plain_offsets(known, period) } else { List.filled(period, 0.0) }
   var l = plain_mean(known.first_items(28).map(((day, units)) => units - s[day % period]))
-  var b = 0.0, error = 0.0, forecast = List<F64>()
+  var b = 0.0, lag = 0.0, error = 0.0, forecast = List<F64>()
   for day in 0..history.size + horizon {
     if day < history.size and history[day] is none {
       b *= 0.98
@@ -95,7 +96,11 @@ fn plain_fit(
     error += (y - expected).powi(2)
     next = alpha * (y - s[day % period]) + (1.0 - alpha) * base
     b = beta * (next - l) + (1.0 - beta) * 0.98 * b
-    s[day % period] = gamma * (y - base) + (1.0 - gamma) * s[day % period]
+    if day < history.size {
+      s[day % period] = gamma * (y - base - lag) + (1.0 - gamma) * s[day % period]
+      lag = (y - expected + F64(period - 1) * lag) / F64(period)
+    }
+
     l = next
   }
 
@@ -193,6 +198,12 @@ test "whole seasons out of stock change no seasonal forecast, wherever they fall
   usual = predict(season, start + end, period, 10)
   expect predict(season, start + stock_out + end, period, 10) == usual
   expect predict(season, List<F64?>.filled(seasons_out, none) + start + end, period, 10) == usual
+}
+
+test "a change of level reaches a day of the season that was out of stock all through it" {
+  var history = days(200, day => if day < 100 { 200.0 } else { 20.0 })
+  for day in 1..198 by 2 { history[day] = none }
+  expect are_near(predict(each(season, trend_season), history, 2, 2), [20.0, 20.0], 1.0)
 }
 
 // The next two tests make up sales from a level and a pattern, and look only at the forecast.

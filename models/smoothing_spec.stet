@@ -31,7 +31,7 @@ spec fn carries_on(lane: Lane, first_day: Int, days: [F64]) -> Bool {
   }
 }
 
-spec data Lane { level: F64, trend: F64, offsets: List<F64>, squared_error: F64 }
+spec data Lane { level: F64, trend: F64, offsets: List<F64>, lag: F64, squared_error: F64 }
 
 spec fn fitted(weights: Family, k: Int, history: [F64?], season_days: Int) -> Lane {
   require 0 <= k < lanes, 1 <= season_days <= 1 << 56, history.size <= 1 << 56
@@ -50,12 +50,18 @@ spec fn lane_after(
   first_level: F64,
   first_offsets: [F64],
 ) -> Lane {
-  require 0 <= k < lanes, first_offsets.size >= 1
+  require 0 <= k < lanes, 1 <= first_offsets.size <= 1 << 56
 
   claim result.offsets.size == first_offsets.size
 
-  last = history.last()
-    else return Lane { level: first_level, trend: 0.0, offsets: first_offsets, squared_error: 0.0 }
+  last = history.last() else return Lane {
+    level: first_level,
+    trend: 0.0,
+    offsets: first_offsets,
+    lag: 0.0,
+    squared_error: 0.0,
+  }
+
   day = history.size - 1
   before = lane_after(weights, k, history[..day], first_level, first_offsets)
   units = last else return Lane { ..before, trend: before.trend * damping }
@@ -63,10 +69,12 @@ spec fn lane_after(
   lane = a_day_later(before)
   phase = day % first_offsets.size
   miss = units - lane.offsets[phase] - lane.level
+  offset = lane.offsets[phase] + weights.season[k] * (miss - lane.lag)
   Lane {
     level: lane.level + weights.level[k] * miss,
     trend: lane.trend + weights.trend[k] * miss,
-    offsets: lane.offsets.with_item_at(phase, lane.offsets[phase] + weights.season[k] * miss),
+    offsets: lane.offsets.with_item_at(phase, offset),
+    lag: lane.lag + 1.0 / F64(first_offsets.size) * (miss - lane.lag),
     squared_error: lane.squared_error + miss * miss,
   }
 }
@@ -100,6 +108,7 @@ spec fn has_lane(fit: Fit, k: Int, lane: Lane) -> Bool {
 
   identical(lane.level, fit.level[k])
     and identical(lane.trend, fit.trend[k])
+    and identical(lane.lag, fit.lag[k])
     and identical(lane.squared_error, fit.squared_error[k])
     and lane.offsets.size == fit.offsets.size
     and every phase in 0..fit.offsets.size { identical(lane.offsets[phase], fit.offsets[phase][k]) }

@@ -12,7 +12,7 @@ import (
 
 const (
 	usualAnswer  = "written trend 3.3510 [14.7911 14.7920 14.7930]"
-	seasonAnswer = "written season 4.0971 [15.1958 14.8810 14.5587]"
+	seasonAnswer = "written season 4.0975 [15.1819 14.8692 14.5469]"
 )
 
 // elevens returns rows whose day d sells 10 + (d mod 11), and a mask with every day in stock.
