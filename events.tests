@@ -81,6 +81,20 @@ test "nothing is learned from a day that usually sells nothing" {
   expect product.summary() == "last_season 0: 10 10 10; 1 on 0, 1 on 0"
 }
 
+// Its day 20 is marked, and that day's usual figure is a sixth of 0.1 + 0.2 + `returned`.
+fn with_fractional_sundays(returned: F64) -> Product {
+  var product = selling(70, day => if day % 7 == 6 { 0 } else { 10 }).marked(20, 20, 1, 6.0)
+  (product.history[6], product.history[13], product.history[27]) = (0.1, 0.2, returned)
+  Product { ..product, planned: [0, 1, 0] }
+}
+
+test "nothing is learned from a day whose fractional sales and returns cancel" {
+  (found, learned) = with_fractional_sundays(-0.3).made()
+  expect learned[0] == Lift { factor: 1.0, days: 0 }
+  expect found.units.map(rounded) == ["10", "10", "10"]
+  expect with_fractional_sundays(-0.29).made().1[0] == Lift { factor: 100.0, days: 1 }
+}
+
 test "nothing is learned from an event that happens every season" {
   var product = steady()
   for day in 0..70 by 7 { product = product.marked(day, day, 1, 30.0) }
