@@ -69,3 +69,15 @@ test "the lifts are those of a plain search for each day's neighbors" (seed: u32
   expect learn(sales.map(day => day.map(units => F64(units))), marks, 3, season)
     == List.filled_by(3, at => plain_lift(sales, marks, u8(at + 1), season))
 }
+
+// Small figures make totals that cancel common, and whole ones have been checked above.
+test "a lift is the same whatever unit the sales are in" (seed: u32) {
+  var rng = random.new(seed)
+  (season, days, unit) = (each(1, 3), rng.below(40), each(0.1, 1.0 / 3.0, 1e-30, 1e30))
+  sales = List.filled_by(days, _ => rng.below(7) - 3)
+  marks = List.filled_by(days, _ => u8(if rng.below(4) == 0 { 1 + rng.below(3) } else { 0 }))
+  whole = learn(sales.map(units => some(F64(units))), marks, 3, season)
+  for at, lift in learn(sales.map(units => some(unit * F64(units))), marks, 3, season) {
+    expect lift.days == whole[at].days and (lift.factor - whole[at].factor).abs() <= 1e-9
+  }
+}
