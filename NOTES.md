@@ -36,7 +36,7 @@ An ordinary day is a past day that's in stock and not marked. The models treat a
 - The typical error comes from the same days that chose the winner, so it tends to be a little low: by 5% on the made-up shop.
 - `Days` can be 0, and the other settings have to be at least 1. None can be over 2^56. The number of kinds is from 0 to 255.
 - With 0 kinds, any marks or room for lifts are a wrong size, even if the marks are all 0.
-- A marked day whose own usual figure is zero or less still counts toward its lift. Only the kind's total has to be above zero.
+- A marked day whose own usual figure is zero or less still counts toward its lift. Only the kind's total has to count as above zero.
 - A lift multiplies, so a planned event leaves an ordinary forecast of zero at zero.
 - Even an allowance of 0 keeps last night's model when it ties with the winner, if the other conditions for keeping it hold.
 - Only a forecast of exactly zero counts as nothing. A model that gives a tiny amount can be kept.

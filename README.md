@@ -81,7 +81,7 @@ The promotion's lift is 3, and rests on 2 days. The holiday's rests on 0 days, w
 An *ordinary day* is a past day that's in stock and marked 0. The *ordinary forecast* is what the row would get if its marked past days were out of stock. A forecast day marked 0 gets that. Any other gets that times its kind's lift, or the largest finite number if that overflows. Each product learns its own lifts:
 - A marked in-stock day's *usual figure* is one mean, over the nearest four ordinary days before it and the nearest four after it that fall on the same day of the season, however far away. A side with fewer gives what it has. A day with none on either side is left out.
 - A kind's *lift* is the total sold on its in-stock days that aren't left out, divided by the total of their usual figures, and held between 0 and 100.
-- If there's no such day, or their usual figures total zero or less, the lift is 1, and rests on 0 days.
+- If there's no such day, or their usual figures total zero or less, the lift is 1, and rests on 0 days. So that sales and returns can cancel, a total counts as zero if it's no more than a trillionth of what it would be with every sale and return taken as positive.
 
 **The typical error is for ordinary days.** It doesn't say how far off a marked day's forecast may be.
 
@@ -210,7 +210,7 @@ The proofs say how a forecast is worked out. They don't say that it's close to w
 - The two ways to a forecast of zero that are described under "Running it". They aren't the only ones: a rare seller can get zeros even if it sold on a withheld day.
 - That rounding stays below the margin, and that two smoothing models whose errors differ by less than that go by their order in the table.
 - On the made-up shop of 50,000 products, the error on days that the library never saw is about a quarter less than that of repeating last week. That's with a season of 7 days. It hasn't been tried on real sales.
-- That rounding doesn't spoil a lift when sales are whole numbers. Tests compare those lifts with exact fractions. Fractional sales and returns that should cancel, such as 0.1, 0.2 and −0.3, can give a lift of 100 in place of 1.
+- That rounding doesn't spoil a lift. Tests compare the lifts of whole sales with exact fractions, and those of fractional sales with whole ones.
 - With the made-up shop's sales tripled one week in eight, the planned promotions get within 2% of what they need in all.
 - On the made-up shop's second night, an allowance of 5 leaves under a fifth as many changes of model.
 - The Go wrapper, including its copying of the statuses and the written rows' models to your output, one slice for both nights' models, that `Run` and `RunWithEvents` pass no model from last night, its refusal of overlapping slices, and calls from several goroutines at once.

@@ -13,12 +13,11 @@ const max_factor = 100.0
 const days_each_side = 4
 
 // Usual figures are added up in 840ths of a unit, since every number of days from 1 to 8 divides
-// that. Whole sales and returns that cancel then total exactly zero. Rounded means could leave a
-// speck above zero, which would give the largest lift in place of none.
+// that. The total of whole sales and returns is then exact.
 const parts_in_a_unit = 840
 
-// The totals of one kind's days.
-data Tally { sold: F64 = 0.0, usual_parts: F64 = 0.0, days: Int = 0 }
+// The totals of one kind's days. `gross_parts` is `usual_parts` with returns taken as positive.
+data Tally { sold: F64 = 0.0, usual_parts: F64 = 0.0, gross_parts: F64 = 0.0, days: Int = 0 }
 
 // Returns a lift for each kind, from kind 1 on. There's a mark for each day of the history.
 pub fn learn(history: [F64?], marks: [u8], kinds: Kinds, season: Size) -> List<Lift> {
@@ -96,12 +95,28 @@ fn nearest(figures: [F64], passed: Int) -> [F64] {
 fn Tally.add(edit self, sold: F64, nearby: [F64]) {
   if nearby.is_empty() { return }
   @sold += sold
-  @usual_parts += nearby.sum() * F64(parts_in_a_unit / nearby.size)
+  parts = F64(parts_in_a_unit / nearby.size)
+  @usual_parts += nearby.sum() * parts
+  @gross_parts += gross(nearby) * parts
   @days += 1
 }
 
+fn gross(figures: [F64]) -> F64 {
+  claim identical(result, gross_of(figures))
+
+  var total = 0.0
+  for at, units in figures {
+    invariant identical(total, gross_of(figures[..at]))
+
+    total += units.abs()
+  }
+
+  total
+}
+
 fn Tally.lift(self) -> Lift {
-  if @usual_parts <= 0.0 { return Lift { factor: 1.0, days: 0 } }
+  // Fractional sales and returns that cancel can leave a speck, which would give the largest lift.
+  if @usual_parts <= 1e-12 * @gross_parts { return Lift { factor: 1.0, days: 0 } }
   ratio = @sold * F64(parts_in_a_unit) / @usual_parts
   Lift { factor: if ratio > 0.0 { min(ratio, max_factor) } else { 0.0 }, days: @days }
 }

@@ -23,6 +23,11 @@ test "nothing is learned where sales and returns cancel" {
   expect learn(history, List.filled(15, u8(0)) + [1, 1, 1], 1, 3) == [unlearned]
 }
 
+test "a total counts as zero up to a trillionth of the sales and returns that make it up" {
+  expect learn([6e11, 1.0 - 6e11, 2.0], [0, 0, 1], 1, 1) == [unlearned]
+  expect learn([4e11, 1.0 - 4e11, 2.0], [0, 0, 1], 1, 1) == [Lift { factor: 4.0, days: 1 }]
+}
+
 test "a ratio that overflows is held at 100, and one that underflows isn't a negative zero" {
   expect learn([1e-300, 1e100], [0, 1], 1, 1) == [Lift { factor: 100.0, days: 1 }]
   expect learn([1e100, -1e-300], [0, 1], 1, 1)[0].factor.bits() == 0

@@ -32,8 +32,13 @@ spec fn neighbors(history: [F64?], marks: [u8], season: Int, day: Int) -> [F64] 
   before[max(before.size - 4, 0)..] + after[..min(after.size, 4)]
 }
 
-// The usual figures are in 840ths of a unit.
-pub spec data Totals { sold: F64, usual_parts: F64, days: Int }
+spec fn gross_of(figures: [F64]) -> F64 {
+  last = figures.last() else return 0.0
+  gross_of(figures[..figures.size - 1]) + last.abs()
+}
+
+// The usual figures are in 840ths of a unit, and the gross ones take each return as positive.
+pub spec data Totals { sold: F64, usual_parts: F64, gross_parts: F64, days: Int }
 
 // Adds up the kind's in-stock days before `end` that have a usual figure.
 pub spec fn totals_before(
@@ -46,9 +51,12 @@ pub spec fn totals_before(
   require season >= 1, marks.size == history.size, 0 <= end <= history.size
 
   claim 0 <= result.days <= end
-  claim result.days > 0 or result.usual_parts == 0.0
+  claim result.days > 0 or (result.usual_parts == 0.0 and result.gross_parts == 0.0)
 
-  if end == 0 { return Totals { sold: 0.0, usual_parts: 0.0, days: 0 } }
+  if end == 0 {
+    return Totals { sold: 0.0, usual_parts: 0.0, gross_parts: 0.0, days: 0 }
+  }
+
   day = end - 1
   before = totals_before(history, marks, season, kind, day)
   sold = history[day] else return before
@@ -57,19 +65,28 @@ pub spec fn totals_before(
   Totals {
     sold: before.sold + sold,
     usual_parts: before.usual_parts + nearby.sum() * F64(840 / nearby.size),
+    gross_parts: before.gross_parts + gross_of(nearby) * F64(840 / nearby.size),
     days: before.days + 1,
   }
 }
 
 pub spec fn is_lift_of(totals: Totals, lift: Lift) -> Bool {
-  if totals.usual_parts <= 0.0 { return identical(lift.factor, 1.0) and lift.days == 0 }
+  if totals.usual_parts <= 1e-12 * totals.gross_parts {
+    return identical(lift.factor, 1.0) and lift.days == 0
+  }
+
   ratio = totals.sold * 840.0 / totals.usual_parts
   identical(lift.factor, if ratio > 0.0 { min(ratio, 100.0) } else { 0.0 })
     and lift.days == totals.days
 }
 
 spec fn Tally.has_totals(self, totals: Totals) -> Bool {
-  identical(totals, Totals { sold: @sold, usual_parts: @usual_parts, days: @days })
+  identical(totals, Totals {
+    sold: @sold,
+    usual_parts: @usual_parts,
+    gross_parts: @gross_parts,
+    days: @days,
+  })
 }
 
 proof fn figures_split(
