@@ -449,3 +449,17 @@ test "keeping a model never takes a rare seller from something to nothing" (seed
   found = keeping(history, each(Model.all), rng.below(101), four_weeks)
   expect found.units.sum() > 0.0 or made(history, four_weeks).units.sum() == 0.0
 }
+
+// The claims about the coming days are of a fit of their own, which this ties to what's written.
+test "the horizon changes neither the model nor any day of its forecast" (
+  days: List<i8?>,
+  season: Few,
+  withheld: Few,
+  allowance: Percent,
+) {
+  history = List.filled(9, some(1.0)) + days.map(day => day.map(units => F64(units)))
+  (model, horizon) = (each(Model.all), each(1, 2, 3))
+  long = keeping(history, model, allowance, Plan { season, withheld, horizon: 9 })
+  expect keeping(history, model, allowance, Plan { season, withheld, horizon })
+    == Forecast { ..long, units: long.units[..horizon] }
+}

@@ -80,9 +80,10 @@ func TestAFullNight(t *testing.T) {
 	}
 
 	// Repeating a noisy week doubles the noise's variance, so the best possible ratio is about 0.71.
+	// The owner allows 1% more than 0.745.
 	ratio := math.Sqrt(squares / baselineSquares)
 	t.Logf("wins: %v, future error against repeating last week: %.3f", wins, ratio)
-	if ratio > 0.78 {
+	if ratio > 0.752 {
 		t.Errorf("the error on the future is %.3f of repeating last week's", ratio)
 	}
 	if len(wins) != 6 {
