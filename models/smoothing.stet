@@ -132,18 +132,23 @@ simd fn smooth(weights: Family, history: [F64?], first_level: F64, first_offsets
     for k in 0..lanes { trends[k] *= damping }
 
     if day is some(units) {
-      var today = offsets[phase]
+      var today = offsets[phase], misses = [0.0; lanes]
       for k in 0..lanes {
         levels[k] += trends[k]
-        miss = units - today[k] - levels[k]
-        squared_error[k] += miss * miss
-        levels[k] += weights.level[k] * miss
-        trends[k] += weights.trend[k] * miss
-        today[k] += weights.season[k] * (miss - lags[k])
-        lags[k] += lag_weight * (miss - lags[k])
+        misses[k] = units - today[k] - levels[k]
+        squared_error[k] += misses[k] * misses[k]
+        levels[k] += weights.level[k] * misses[k]
+        trends[k] += weights.trend[k] * misses[k]
       }
 
-      offsets[phase] = today
+      if weights.is_seasonal {
+        for k in 0..lanes {
+          today[k] += weights.season[k] * (misses[k] - lags[k])
+          lags[k] += lag_weight * (misses[k] - lags[k])
+        }
+
+        offsets[phase] = today
+      }
     }
 
     phase = if phase + 1 == offsets.size { 0 } else { phase + 1 }

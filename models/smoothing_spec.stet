@@ -69,13 +69,19 @@ spec fn lane_after(
   lane = a_day_later(before)
   phase = day % first_offsets.size
   miss = units - lane.offsets[phase] - lane.level
-  offset = lane.offsets[phase] + weights.season[k] * (miss - lane.lag)
-  Lane {
+  after = Lane {
+    ..lane,
     level: lane.level + weights.level[k] * miss,
     trend: lane.trend + weights.trend[k] * miss,
+    squared_error: lane.squared_error + miss * miss,
+  }
+
+  if not weights.is_seasonal { return after }
+  offset = lane.offsets[phase] + weights.season[k] * (miss - lane.lag)
+  Lane {
+    ..after,
     offsets: lane.offsets.with_item_at(phase, offset),
     lag: lane.lag + 1.0 / F64(first_offsets.size) * (miss - lane.lag),
-    squared_error: lane.squared_error + miss * miss,
   }
 }
 
