@@ -27,17 +27,16 @@ An ordinary day is a past day that's in stock and not marked. The models treat a
 - A negative figure is a day of net returns, and is used as it stands.
 - Too little history is fewer ordinary days than the withheld days and two seasons, however old they are.
 - `intermittent` is tried when a quarter or more of all the row's ordinary days had no sale, counting the withheld ones.
-- If a day of the season was never ordinary, `last_season` gives it the mean of the ordinary days, and the seasonal models give it the level.
+- If a day of the season was never ordinary, `last_season` gives it the mean of the ordinary days, and the seasonal models give it the level. Once it has been ordinary, they go by that day alone until there are more.
 - With a season of one day, the two seasonal models aren't tried.
 - The forecast begins on the day after the matrix's last, even if the item is out of stock then. It's of demand, supposing that there's stock.
-- A model whose predictions overflow is passed over for that row, with no flag, and the next best is used.
+- A row isn't flagged when one of its models is passed over.
 - What the withheld days sold is net of their returns.
 - The models are judged on their forecasts after those are held at zero.
 - The typical error comes from the same days that chose the winner, so it tends to be a little low: by 5% on the made-up shop.
 - `Days` can be 0, and the other settings have to be at least 1. None can be over 2^56. The number of kinds is from 0 to 255.
 - With 0 kinds, any marks or room for lifts are a wrong size, even if the marks are all 0.
 - A marked day whose own usual figure is zero or less still counts toward its lift. Only the kind's total has to count as above zero.
-- A lift multiplies, so a planned event leaves an ordinary forecast of zero at zero.
 - Even an allowance of 0 keeps last night's model when it ties with the winner, if the other conditions for keeping it hold.
 - Only a forecast of exactly zero counts as nothing. A model that gives a tiny amount can be kept.
 - An empty list of last night's models is a wrong size, unless there are no rows.

@@ -49,11 +49,19 @@ last_season [4 9 4] 0
 too_little_history
 ```
 
-For daily sales, start with `Season: 7, Withheld: 28`. Mark the days before a product was launched as out of stock, or they count as days when nobody wanted it.
+For daily sales, start with `Season: 7, Withheld: 28`. **If your season is a year long, withhold a whole season,** or the model is chosen on weeks that may have no peak, and usually misses one such as Christmas. Mark the days before a product was launched as out of stock, or they count as days when nobody wanted it.
 
-Two things can give you a forecast of zero, with no flag, for an item that people still want:
-- **It rarely sells.** An item that sold nothing on the withheld days or in the season before them is forecast at zero, since nothing can beat last season there. More withheld days help such items.
+## Limits
+None of these is flagged. The first four can give you a forecast of zero for an item that people still want.
+- **It rarely sells.** An item that sold nothing on the withheld days or in the season before them is forecast at zero, since nothing can beat last season there. It can also get zeros if it did sell on a withheld day. More withheld days help such items.
 - **It had a large return.** A negative figure is a day of net returns, and is used as it stands. One large return can take a forecast to zero, so it's better to pass sales before returns.
+- **A promotion is planned for a slow seller.** If its past promotions happened to sell nothing, the lift is 0. And no lift raises an ordinary forecast of zero.
+- **Its sales fell sharply a year ago,** and the season is a year. For a few weeks around the anniversary, the seasonal models expect part of that fall again.
+- **It really is sliding to nothing.** It gets too much, since sales can't always tell a slide from a drop, and a trend that gives too little is passed over.
+- **It had one odd day.** `last_season` can repeat one huge order.
+- **Its history is old.** An item that has been out of stock for years is forecast at what it sold then, with the typical error that it had then.
+- **It ran out among the withheld days.** That counts against a trend, which is carried on across the stock-out.
+- **Your shop is always shut on some day.** If you pass that day as out of stock, it gets a full day's forecast, even for an item that has stopped selling.
 
 ## Promotions and holidays
 `RunWithEvents` also takes a number of kinds of event, from 0 to 255, and a matrix of marks. Each row has a mark for each past day and then each forecast day: 0 for no event, or else the event's kind, counted from 1. With 0 kinds there are no marks and no room for lifts, which is what `Run` passes.
@@ -141,7 +149,7 @@ The row's last `Withheld` in-stock days are set aside. Each model is fitted to t
 | `trend_season` | All three |
 | `intermittent` | The chance of a sale times its size (Teunter, Syntetos and Babai). It's tried if at least a quarter of all the row's in-stock days had no sale |
 
-A model is *passed over* if its predictions overflow, and the next best is used. So is `trend` or `trend_season`, if its forecast for the *coming days* totals under half of what the withheld days sold, and also under half of what `last_season` forecasts for them. The coming days are the next `Withheld` calendar days, whatever your horizon. That keeps a drop in sales from being carried on to zero. But sales can't always tell a drop from a slide, so **an item that really is sliding to nothing gets too much.**
+A model is *passed over* if its predictions overflow, and the next best is used. So is `trend` or `trend_season`, if its forecast for the *coming days* totals under half of what the withheld days sold, and also under half of what `last_season` forecasts for them. The coming days are the next `Withheld` calendar days, whatever your horizon. That keeps a drop in sales from being carried on to zero.
 
 The two seasonal models start each day of the season from how far its in-stock days were above the level *of their own time*, so that a rise or fall isn't taken for part of the pattern:
 - Seasons are counted back from the last in-stock day, leaving out the whole seasons of any stock-out.
@@ -166,7 +174,7 @@ A row's status is the first of these that applies.
 A call returns an error if a setting, the number of kinds or the allowance is out of range, a slice has the wrong length, or the forecasts, errors, lifts or counts overlap an input or each other. It doesn't matter what the outputs held before, unless you also pass their models as last night's.
 
 ## What's proved
-These hold for every call, as long as memory doesn't run out. They stop at `run` in forecast.stet, which the Go wrapper calls. The first three lists are about the ordinary forecast, in which a marked day counts as out of stock. The *margin* for rounding is a trillionth of the row's largest in-stock figure.
+These hold for every call, as long as memory doesn't run out. They stop at `run` in forecast.stet, which the Go wrapper calls. The first three lists are about the ordinary forecast, in which a marked day counts as out of stock. The *coming days* are the next `Withheld` calendar days. The *margin* for rounding is a trillionth of the row's largest in-stock figure.
 
 The proofs say how a forecast is worked out. They don't say that it's close to what will sell, or that it will miss by only the typical error.
 
@@ -207,7 +215,9 @@ The proofs say how a forecast is worked out. They don't say that it's close to w
 
 ## What's only tested
 - That each model's daily update is the published one, but for the mean miss that's kept out of the seasonal amounts. The code is proved to follow the formulas in its claims, with whichever of its listed weights best predict each next in-stock day. But the claims share the code's constants: the lists of weights, the 2% fade, the 28 days that set the starting level, and the order of the models. Tests compare each update with the textbook's on generated histories, and check how the weights are combined. They use the code's way of choosing starting values, so they don't show that it's a good one.
-- The two ways to a forecast of zero that are described under "Running it". They aren't the only ones: a rare seller can get zeros even if it sold on a withheld day.
+- That a rise or fall in sales puts no step in a seasonal forecast, and doesn't throw off a day of the season that was seldom in stock. The seasonal models are proved to start from the formula in their claims, and tests compare their forecasts with made-up sales.
+- That your horizon changes neither the model nor any day of its forecast. The proofs about the coming days are of the forecast for a horizon of `Withheld` days.
+- The first two ways to a forecast of zero under "Limits". The other limits were seen in trials, and most have no test.
 - That rounding stays below the margin, and that two smoothing models whose errors differ by less than that go by their order in the table.
 - On the made-up shop of 50,000 products, the error on days that the library never saw is about a quarter less than that of repeating last week. That's with a season of 7 days. It hasn't been tried on real sales.
 - That rounding doesn't spoil a lift. Tests compare the lifts of whole sales with exact fractions, and those of fractional sales with whole ones.

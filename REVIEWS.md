@@ -1,4 +1,5 @@
 # Reviews
+These describe the commits that they name. Their three bugs and points 1 and 5 have since been fixed, the open question is settled as built, and README.md gives the other points.
 
 ## 2027-01-06, of baeaa0e
 One bug was found. Everything here was seen through the Go package, on a release build. Unless it says otherwise, days are counted from 0, are in stock and unmarked, and `Season` is 7 and `Withheld` 28.
