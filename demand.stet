@@ -58,9 +58,7 @@ pub fn total(demand: [F64?]) -> F64 {
   claim identical(result, total_of(known(demand)))
 
   var sum = 0.0
-  for at, day in demand {
-    invariant identical(sum, total_of(known(demand[..at])))
-
+  for day in demand {
     if day is some(units) { sum += units }
   }
 

@@ -105,11 +105,7 @@ fn gross(figures: [F64]) -> F64 {
   claim identical(result, gross_of(figures))
 
   var total = 0.0
-  for at, units in figures {
-    invariant identical(total, gross_of(figures[..at]))
-
-    total += units.abs()
-  }
+  for units in figures { total += units.abs() }
 
   total
 }

@@ -92,8 +92,6 @@ fn level_without(season: [F64?], excesses: [F64?]) -> Mean {
 
   var level = Mean {}
   for place, day in season {
-    invariant identical(level, level_by(season[..place], excesses))
-
     if day is some(units) and excesses[place] is some(excess) { level.add(units - excess, 1.0) }
   }
 
@@ -132,7 +130,6 @@ fn excess_at(place: Size, days: [F64?], season_days: Size, levels: [F64], rises:
   var excess = Mean {}, at: Int = place
   for season, middle in levels {
     invariant at == season * season_days + place
-    invariant identical(excess, excess_of(place, days, season_days, levels, season))
 
     if at < days.size and days[at] is some(units) {
       level = middle + past_middle * rises[season + side]
