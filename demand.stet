@@ -2,7 +2,7 @@
 // was out of stock, since nobody knows what would have sold. The models see only this form, so they
 // can't mistake such a day for one without buyers.
 
-import ./rounding
+import ./overflow
 
 // Errors are squared and added up, and figures beyond this could overflow there.
 pub const max_units = 1e100
@@ -119,7 +119,7 @@ pub proof fn total_is_bounded(demand: [F64?]) {
     earlier = demand[..demand.size - 1]
     total_is_bounded(earlier)
     if last is some(units) {
-      rounding.sum_is_bounded(total_of(known(earlier)), units, max_total, max_units)
+      overflow.sum_is_bounded(total_of(known(earlier)), units, max_total, max_units)
     }
   }
 }

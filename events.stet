@@ -7,7 +7,8 @@ import ./row { Forecast, LastNight, Plan }
 
 part events_rules
 
-pub type Outcome = bad_events | too_little_history | bad_sales | made(Forecast, List<Lift>)
+// Is a `row.Outcome` with the planned days lifted, the lifts themselves and a flag for bad marks.
+pub type LiftedOutcome = bad_events | too_little_history | bad_sales | made(Forecast, List<Lift>)
 
 // A row has a mark for each past day and then each forecast day, unless there are no kinds.
 pub fn marks_in_a_row(kinds: Kinds, days: Size, plan: Plan) -> Int {
@@ -23,7 +24,7 @@ pub fn forecast(
   kinds: Kinds,
   plan: Plan,
   last_night: LastNight,
-) -> Outcome {
+) -> LiftedOutcome {
   require marks.size == marks_in_a_row(kinds, history.size, plan)
 
   spec has_unknown_kind = any mark in marks { mark > kinds }

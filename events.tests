@@ -25,7 +25,9 @@ fn Product.marked(take self, first: Size, last: Size, kind: u8, units: F64?) -> 
   self
 }
 
-fn Product.outcome(self) -> Outcome { forecast(@history, @past + @planned, 2, weeks, @last_night) }
+fn Product.outcome(self) -> LiftedOutcome {
+  forecast(@history, @past + @planned, 2, weeks, @last_night)
+}
 
 fn Product.made(self) -> (Forecast, List<Lift>) {
   :made(found, learned) = @outcome() else panic("the row was flagged")

@@ -43,7 +43,7 @@ pub proof fn marked_figures_only_change_lifts(
   }
 }
 
-// The marks `b` are `a` with other plans for the coming days.
+// The marks `b` are `a` with other events planned for the forecast days.
 pub proof fn plans_only_change_their_own_days(
   history: [F64?],
   a: [u8],

@@ -4,7 +4,7 @@ must only panic explicitly
 
 import parallel
 import ./demand
-import ./events { Outcome }
+import ./events { LiftedOutcome }
 import ./lifts { Kinds }
 import ./models { Model }
 import ./row { Days, LastNight, Percent, Plan }
@@ -223,7 +223,7 @@ fn forecast_row(
   kinds: Kinds,
   plan: Plan,
   last_night: LastNight,
-) -> Outcome {
+) -> LiftedOutcome {
   require out_of_stock.size == sales.size, (at + 1) * days <= sales.size
   require (at + 1) * events.marks_in_a_row(kinds, days, plan) <= marks.size
 
@@ -278,7 +278,7 @@ spec fn ordinary_days(is_out: [Bool], marks: [u8]) -> Int {
   range_list(0, is_out.size).count(day => not is_out[day] and events.mark_on(marks, day) == 0)
 }
 
-fn status_of(outcome: Outcome) -> Status {
+fn status_of(outcome: LiftedOutcome) -> Status {
   claim (result is :written) == (outcome is :made(_, _))
   claim (result is :bad_events) == (outcome is :bad_events)
   claim (result is :bad_sales) == (outcome is :bad_sales)

@@ -16,6 +16,10 @@ const days_each_side = 4
 // that. The total of whole sales and returns is then exact.
 const parts_in_a_unit = 840
 
+// Fractional sales and returns that cancel can leave a speck, which would give the largest lift. So
+// usual figures count as totalling zero up to this share of their gross total.
+const speck_share = 1e-12
+
 // The totals of one kind's days. `gross_parts` is `usual_parts` with returns taken as positive.
 data Tally { sold: F64 = 0.0, usual_parts: F64 = 0.0, gross_parts: F64 = 0.0, days: Int = 0 }
 
@@ -111,8 +115,7 @@ fn gross(figures: [F64]) -> F64 {
 }
 
 fn Tally.lift(self) -> Lift {
-  // Fractional sales and returns that cancel can leave a speck, which would give the largest lift.
-  if @usual_parts <= 1e-12 * @gross_parts { return Lift { factor: 1.0, days: 0 } }
+  if @usual_parts <= speck_share * @gross_parts { return Lift { factor: 1.0, days: 0 } }
   ratio = @sold * F64(parts_in_a_unit) / @usual_parts
   Lift { factor: if ratio > 0.0 { min(ratio, max_factor) } else { 0.0 }, days: @days }
 }

@@ -71,9 +71,8 @@ pub spec fn totals_before(
 }
 
 pub spec fn is_lift_of(totals: Totals, lift: Lift) -> Bool {
-  if totals.usual_parts <= 1e-12 * totals.gross_parts {
-    return identical(lift.factor, 1.0) and lift.days == 0
-  }
+  counts_as_zero = totals.usual_parts <= 1e-12 * totals.gross_parts
+  if counts_as_zero { return identical(lift.factor, 1.0) and lift.days == 0 }
 
   ratio = totals.sold * 840.0 / totals.usual_parts
   identical(lift.factor, if ratio > 0.0 { min(ratio, 100.0) } else { 0.0 })

@@ -17,7 +17,7 @@ fn selling(days: Size, units: fn(Int) -> Int) -> Product {
   Product { history: List.filled_by(days, day => some(F64(units(day)))) }
 }
 
-fn Product.outcome(self) -> events.Outcome {
+fn Product.outcome(self) -> events.LiftedOutcome {
   days = @history.size + @plan.horizon
   marks = List.filled_by(days, day => u8(if @marked.has(day) { 1 } else { 0 }))
   events.forecast(@history, marks, 1, @plan, @last_night)

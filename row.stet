@@ -2,7 +2,7 @@
 
 import ./demand
 import ./models { Model }
-import ./rounding
+import ./overflow
 
 part row_keeping
 
@@ -135,10 +135,13 @@ fn coming_days(model: Model, history: [F64?], plan: Plan) -> List<F64>? {
   models.predict(model, history, plan.season, plan.withheld)
 }
 
+// The claims give the margin's size for themselves, so that they'd catch a slip in `margin_share`.
+spec fn trillionth_of(units: F64) -> F64 { 1e-12 * units.abs() }
+
 // Says that `error` is less than `other` by more than a trillionth of each of the row's figures.
 spec fn beats(error: F64, other: F64, history: [F64?]) -> Bool {
   every day in history {
-    if day is some(units) { error + 1e-12 * units.abs() < other }
+    if day is some(units) { error + trillionth_of(units) < other }
   }
 }
 
@@ -211,19 +214,25 @@ fn choose(history: [F64?], plan: Plan, passed_over: [Model]) -> (Model, F64) {
   (best, least)
 }
 
-// Errors that are no further apart than this are tied. Two models can reach the same predictions by
-// different sums, which round differently, by around 1e-16 of the largest figure in them.
+// Two models can reach the same predictions by different sums, which round differently, by around
+// 1e-16 of the largest figure in them. The margin is this share of that figure.
+const margin_share = 1e-12
+
+// Errors that are no further apart than this are tied.
 fn rounding_margin(history: [F64?]) -> F64 {
   claim result >= 0.0
   claim every day in history {
-    if day is some(units) { not (1e-12 * units.abs() > result) }
+    if day is some(units) { not (trillionth_of(units) > result) }
   }
 
-  claim result == 0.0 or any day in history { day is some(units) and 1e-12 * units.abs() == result }
+  claim result == 0.0
+    or any day in history { day is some(units) and trillionth_of(units) == result }
 
   var margin = 0.0
   for day in history {
-    if day is some(units) and 1e-12 * units.abs() > margin { margin = 1e-12 * units.abs() }
+    if day is some(units) and margin_share * units.abs() > margin {
+      margin = margin_share * units.abs()
+    }
   }
 
   margin
@@ -336,6 +345,6 @@ proof fn squares_are_bounded(squares: F64, units: F64, predicted: F64) {
 
   miss = units - predicted
   prove -demand.max_units - demand.max_total <= -demand.max_units - predicted <= miss <= units
-  rounding.square_is_bounded(miss, demand.max_total)
-  rounding.sum_is_bounded(squares, miss * miss, max_squares, demand.max_total * demand.max_total)
+  overflow.square_is_bounded(miss, demand.max_total)
+  overflow.sum_is_bounded(squares, miss * miss, max_squares, demand.max_total * demand.max_total)
 }
