@@ -138,40 +138,3 @@ fn is_all_zeros(model: Model, history: [F64?], plan: Plan) -> Bool {
 
   coming_days(model, history, plan) is some(coming) and coming.all(units => units == 0.0)
 }
-
-spec fn qualifies(
-  model: Model,
-  history: [F64?],
-  plan: Plan,
-  winner: Forecast,
-  allowance: Int,
-) -> Bool {
-  require has_enough_history(history, plan)
-
-  error = withheld_error(model, history, plan)
-  is_tried(model, history, plan.season)
-    and has_forecast(model, history, plan)
-    and is_within(error, winner, allowance, history)
-    and (model is :last_season
-      or beats(error, withheld_error(:last_season, history, plan), history))
-    and (not gives_nothing(model, history, plan) or gives_nothing(winner.model, history, plan))
-}
-
-spec fn gives_nothing(model: Model, history: [F64?], plan: Plan) -> Bool {
-  models.predict(model, history, plan.season, plan.withheld) is some(coming)
-    and every units in coming { units == 0.0 }
-}
-
-spec fn is_within(error: F64, winner: Forecast, allowance: Int, history: [F64?]) -> Bool {
-  error <= winner.typical_error * (1.0 + F64(allowance) / 100.0) + rounding_margin(history)
-}
-
-proof fn allowance_only_adds(error: F64, allowance: Percent, margin: F64) {
-  require error >= 0.0, error.is_finite(), margin >= 0.0
-
-  claim error <= error * (1.0 + F64(allowance) / 100.0) + margin
-
-  factor = 1.0 + F64(allowance) / 100.0
-  prove 1.0 <= factor <= 2.0
-  prove error * 1.0 <= error * factor
-}

@@ -1,0 +1,86 @@
+// The rules for choosing and keeping a model as the claims state them, apart from the code, with
+// the lemmas for their proofs. None of this is built.
+
+part of row
+
+// The claims give the margin's size for themselves, so that they'd catch a slip in `margin_share`.
+spec fn trillionth_of(units: F64) -> F64 { 1e-12 * units.abs() }
+
+// Says that `error` is less than `other` by more than a trillionth of each of the row's figures.
+spec fn beats(error: F64, other: F64, history: [F64?]) -> Bool {
+  every day in history {
+    if day is some(units) { error + trillionth_of(units) < other }
+  }
+}
+
+// Says that the model's forecast for the coming days is at least half of what the withheld days
+// sold, or half of what repeating last season would give.
+spec fn gives_half(model: Model, history: [F64?], plan: Plan) -> Bool {
+  coming = models.predict(model, history, plan.season, plan.withheld) else return false
+  sold = demand.total_of(demand.known(history).last_items(plan.withheld))
+  coming.sum() >= sold / 2.0
+    or (models.predict(:last_season, history, plan.season, plan.withheld) is some(repeated)
+      and coming.sum() >= repeated.sum() / 2.0)
+}
+
+// Says that the model isn't passed over, for an overflow or for a trend that gives too little.
+spec fn has_forecast(model: Model, history: [F64?], plan: Plan) -> Bool {
+  models.predict(model, history, plan.season, plan.horizon) is not none
+    and (model is not :trend | :trend_season or gives_half(model, history, plan))
+}
+
+// The models that a row is owed a try of, stated apart from `models.is_challenger`.
+spec fn is_tried(model: Model, history: [F64?], season: Int) -> Bool {
+  match model {
+    :last_season | :level | :trend => true
+    :season | :trend_season => season >= 2
+    :intermittent => {
+      without_a_sale = history.count(day => day is some(units) and units == 0.0)
+      4 * without_a_sale >= history.count(day => day is not none)
+    }
+  }
+}
+
+spec fn qualifies(
+  model: Model,
+  history: [F64?],
+  plan: Plan,
+  winner: Forecast,
+  allowance: Int,
+) -> Bool {
+  require has_enough_history(history, plan)
+
+  error = withheld_error(model, history, plan)
+  is_tried(model, history, plan.season)
+    and has_forecast(model, history, plan)
+    and is_within(error, winner, allowance, history)
+    and (model is :last_season
+      or beats(error, withheld_error(:last_season, history, plan), history))
+    and (not gives_nothing(model, history, plan) or gives_nothing(winner.model, history, plan))
+}
+
+spec fn gives_nothing(model: Model, history: [F64?], plan: Plan) -> Bool {
+  models.predict(model, history, plan.season, plan.withheld) is some(coming)
+    and every units in coming { units == 0.0 }
+}
+
+spec fn is_within(error: F64, winner: Forecast, allowance: Int, history: [F64?]) -> Bool {
+  error <= winner.typical_error * (1.0 + F64(allowance) / 100.0) + rounding_margin(history)
+}
+
+proof fn allowance_only_adds(error: F64, allowance: Percent, margin: F64) {
+  require error >= 0.0, error.is_finite(), margin >= 0.0
+
+  claim error <= error * (1.0 + F64(allowance) / 100.0) + margin
+
+  factor = 1.0 + F64(allowance) / 100.0
+  prove 1.0 <= factor <= 2.0
+  prove error * 1.0 <= error * factor
+}
+
+proof fn margin_decides(error: F64, other: F64, history: [F64?]) {
+  require demand.is_in_range(history), demand.known_days(history) >= 1
+
+  claim beats(error, other, history) == (error + rounding_margin(history) < other)
+  claim if beats(error, other, history) { error < other }
+}
