@@ -36,7 +36,7 @@ pub fn forecast(history: [F64?], plan: Plan) -> Outcome {
 
   // A trend never leaves an item that's still selling with next to nothing.
   claim if result is :made(made) and made.model is :trend | :trend_season {
-    gives_half(made.model, history, plan)
+    gives_half_spec(made.model, history, plan)
   }
 
   // The forecast and the error are those of the model that's named.
@@ -54,7 +54,7 @@ pub fn forecast(history: [F64?], plan: Plan) -> Outcome {
 
   claim if result is :made(made) {
     every model: Model {
-      if is_tried(model, history, plan.season) and has_forecast(model, history, plan) {
+      if is_tried_spec(model, history, plan.season) and survives_refit(model, history, plan) {
         not beats(withheld_error(model, history, plan), made.typical_error, history)
       }
     }
@@ -62,9 +62,9 @@ pub fn forecast(history: [F64?], plan: Plan) -> Outcome {
 
   // A model that doesn't fit the case is never named, and a tie goes to the one listed first.
   claim if result is :made(made) {
-    is_tried(made.model, history, plan.season) and every model: Model {
-      if is_tried(model, history, plan.season)
-          and has_forecast(model, history, plan)
+    is_tried_spec(made.model, history, plan.season) and every model: Model {
+      if is_tried_spec(model, history, plan.season)
+          and survives_refit(model, history, plan)
           and Int(model) < Int(made.model) {
         withheld_error(model, history, plan) != made.typical_error
       }

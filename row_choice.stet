@@ -9,7 +9,7 @@ inline fn best_forecast(history: [F64?], plan: Plan) -> Forecast {
 
   var passed_over = List<Model>()
   loop {
-    invariant every model in passed_over { not has_forecast(model, history, plan) }
+    invariant every model in passed_over { not survives_refit(model, history, plan) }
     invariant passed_over.size <= Model.all.count(model => passed_over.has(model))
     decreases Model.all.size - passed_over.size
 
@@ -31,11 +31,11 @@ fn choose(history: [F64?], plan: Plan, passed_over: [Model]) -> (Model, F64) {
   claim identical(result.1, withheld_error(result.0, history, plan))
   claim if demand.is_in_range(history) { result.1 >= 0.0 and result.1.is_finite() }
   claim result.0 is :last_season
-    or is_tried(result.0, history, plan.season)
+    or is_tried_spec(result.0, history, plan.season)
       and not passed_over.has(result.0)
       and result.1 + rounding_margin(history) < withheld_error(:last_season, history, plan)
   claim every model: Model {
-    if is_tried(model, history, plan.season) and not passed_over.has(model) {
+    if is_tried_spec(model, history, plan.season) and not passed_over.has(model) {
       error = withheld_error(model, history, plan)
       not (error + rounding_margin(history) < result.1)
         and (Int(model) >= Int(result.0) or error != result.1)
@@ -49,7 +49,7 @@ fn choose(history: [F64?], plan: Plan, passed_over: [Model]) -> (Model, F64) {
     invariant best is :last_season or least + margin < withheld_error(:last_season, history, plan)
     invariant every other: Model {
       if (Int(other) < at or other is :last_season)
-          and is_tried(other, history, plan.season)
+          and is_tried_spec(other, history, plan.season)
           and not passed_over.has(other) {
         not (withheld_error(other, history, plan) + margin < least)
           and (Int(other) >= Int(best) or withheld_error(other, history, plan) != least)
@@ -92,20 +92,20 @@ fn rounding_margin(history: [F64?]) -> F64 {
 fn refit(model: Model, history: [F64?], plan: Plan) -> List<F64>? {
   require has_enough_history(history, plan)
 
-  claim (result is not none) == has_forecast(model, history, plan)
+  claim (result is not none) == survives_refit(model, history, plan)
   claim result is none
     or identical(result, models.predict(model, history, plan.season, plan.horizon))
 
-  if model is :trend | :trend_season and not keeps_selling(model, history, plan) { return none }
+  if model is :trend | :trend_season and not gives_half(model, history, plan) { return none }
   models.predict(model, history, plan.season, plan.horizon)
 }
 
 // A trend takes a drop in sales for a slide, and carries it on to nothing. The withheld days can't
 // show that, since the fit that they judge may not have seen the drop.
-fn keeps_selling(model: Model, history: [F64?], plan: Plan) -> Bool {
+fn gives_half(model: Model, history: [F64?], plan: Plan) -> Bool {
   require has_enough_history(history, plan)
 
-  claim result == gives_half(model, history, plan)
+  claim result == gives_half_spec(model, history, plan)
 
   coming = coming_days(model, history, plan) else return false
   start = demand.start_of_last(history, plan.withheld)

@@ -17,10 +17,10 @@ pub fn forecast_keeping(history: [F64?], plan: Plan, last_night: LastNight) -> O
   claim (result is :bad_sales) == (usual is :bad_sales)
   claim if last_night.model is none { identical(result, usual) }
 
-  // The model is kept just when it qualifies, and otherwise the answer is the winner's.
+  // The model is kept just when it can_be_kept, and otherwise the answer is the winner's.
   claim if result is :made(made) and usual is :made(winner) {
     if last_night.model is some(model)
-        and qualifies(model, history, plan, winner, last_night.allowance) {
+        and can_be_kept(model, history, plan, winner, last_night.allowance) {
       made.model == model
     } else {
       identical(made, winner)
@@ -47,12 +47,13 @@ pub fn forecast_keeping(history: [F64?], plan: Plan, last_night: LastNight) -> O
 
   // Nor does it leave an item that's still selling with next to nothing.
   claim if result is :made(made) and made.model is :trend | :trend_season {
-    gives_half(made.model, history, plan)
+    gives_half_spec(made.model, history, plan)
   }
 
   // It never gives nothing for the coming days when the winner would give something.
   claim if result is :made(made) and usual is :made(winner) {
-    not gives_nothing(made.model, history, plan) or gives_nothing(winner.model, history, plan)
+    not gives_nothing_spec(made.model, history, plan)
+      or gives_nothing_spec(winner.model, history, plan)
   }
 
   outcome = forecast(history, plan)
@@ -84,7 +85,7 @@ fn kept_forecast(
     (result is not none)
       == (last_night.model is some(model)
         and model != winner.model
-        and qualifies(model, history, plan, winner, last_night.allowance))
+        and can_be_kept(model, history, plan, winner, last_night.allowance))
   }
 
   claim if result is some(kept) {
@@ -125,7 +126,7 @@ fn kept_forecast(
   }
 
   // An item that's forecast at zero is never ordered, which the errors don't allow for.
-  if is_all_zeros(model, history, plan) and not is_all_zeros(winner.model, history, plan) {
+  if gives_nothing(model, history, plan) and not gives_nothing(winner.model, history, plan) {
     return none
   }
 
@@ -133,8 +134,8 @@ fn kept_forecast(
   Forecast { model, typical_error: error, units }
 }
 
-fn is_all_zeros(model: Model, history: [F64?], plan: Plan) -> Bool {
-  claim result == gives_nothing(model, history, plan)
+fn gives_nothing(model: Model, history: [F64?], plan: Plan) -> Bool {
+  claim result == gives_nothing_spec(model, history, plan)
 
   coming_days(model, history, plan) is some(coming) and coming.all(units => units == 0.0)
 }

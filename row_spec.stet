@@ -1,5 +1,8 @@
 // The rules for choosing and keeping a model as the claims state them, apart from the code, with
 // the lemmas for their proofs. None of this is built.
+//
+// A name that ends in `_spec` is the twin of the code's function without that ending. The others
+// that have a twin say when it returns a value, as `survives_refit` does for `refit`.
 
 part of row
 
@@ -15,7 +18,7 @@ spec fn beats(error: F64, other: F64, history: [F64?]) -> Bool {
 
 // Says that the model's forecast for the coming days is at least half of what the withheld days
 // sold, or half of what repeating last season would give.
-spec fn gives_half(model: Model, history: [F64?], plan: Plan) -> Bool {
+spec fn gives_half_spec(model: Model, history: [F64?], plan: Plan) -> Bool {
   coming = models.predict(model, history, plan.season, plan.withheld) else return false
   sold = demand.total_of(demand.known(history).last_items(plan.withheld))
   coming.sum() >= sold / 2.0
@@ -24,13 +27,13 @@ spec fn gives_half(model: Model, history: [F64?], plan: Plan) -> Bool {
 }
 
 // Says that the model isn't passed over, for an overflow or for a trend that gives too little.
-spec fn has_forecast(model: Model, history: [F64?], plan: Plan) -> Bool {
+spec fn survives_refit(model: Model, history: [F64?], plan: Plan) -> Bool {
   models.predict(model, history, plan.season, plan.horizon) is not none
-    and (model is not :trend | :trend_season or gives_half(model, history, plan))
+    and (model is not :trend | :trend_season or gives_half_spec(model, history, plan))
 }
 
 // The models that a row is owed a try of, stated apart from `models.is_challenger`.
-spec fn is_tried(model: Model, history: [F64?], season: Int) -> Bool {
+spec fn is_tried_spec(model: Model, history: [F64?], season: Int) -> Bool {
   match model {
     :last_season | :level | :trend => true
     :season | :trend_season => season >= 2
@@ -41,7 +44,7 @@ spec fn is_tried(model: Model, history: [F64?], season: Int) -> Bool {
   }
 }
 
-spec fn qualifies(
+spec fn can_be_kept(
   model: Model,
   history: [F64?],
   plan: Plan,
@@ -51,15 +54,16 @@ spec fn qualifies(
   require has_enough_history(history, plan)
 
   error = withheld_error(model, history, plan)
-  is_tried(model, history, plan.season)
-    and has_forecast(model, history, plan)
+  is_tried_spec(model, history, plan.season)
+    and survives_refit(model, history, plan)
     and is_within(error, winner, allowance, history)
     and (model is :last_season
       or beats(error, withheld_error(:last_season, history, plan), history))
-    and (not gives_nothing(model, history, plan) or gives_nothing(winner.model, history, plan))
+    and (not gives_nothing_spec(model, history, plan)
+      or gives_nothing_spec(winner.model, history, plan))
 }
 
-spec fn gives_nothing(model: Model, history: [F64?], plan: Plan) -> Bool {
+spec fn gives_nothing_spec(model: Model, history: [F64?], plan: Plan) -> Bool {
   models.predict(model, history, plan.season, plan.withheld) is some(coming)
     and every units in coming { units == 0.0 }
 }
