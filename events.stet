@@ -100,9 +100,9 @@ fn ordinary_forecast(
 ) -> row.Outcome {
   require marks.is_empty() or marks.size >= history.size
 
-  if marks.is_empty() { return row.forecast_keeping(history, plan, last_night) }
+  if marks.is_empty() { return row.forecast(history, plan, last_night) }
   ordinary = List.filled_by(history.size, day => if marks[day] == 0 { history[day] } else { none })
-  row.forecast_keeping(ordinary, plan, last_night)
+  row.forecast(ordinary, plan, last_night)
 }
 
 fn lifted(units: F64, mark: u8, learned: [Lift]) -> F64 {

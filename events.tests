@@ -146,9 +146,9 @@ test "whatever the marked days sold, the ordinary forecast is as if they were ou
     }
   }
 
-  expect row.forecast_keeping(without, weeks, product.last_night) == :made(product.made().0)
+  expect row.forecast(without, weeks, product.last_night) == :made(product.made().0)
   product.last_night.model = none
-  expect row.forecast(without, weeks) == :made(product.made().0)
+  expect row.forecast(without, weeks, product.last_night) == :made(product.made().0)
 }
 
 test "a planned event changes its own day and nothing else" (seed: u32) {

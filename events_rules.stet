@@ -17,7 +17,7 @@ pub proof fn marked_days_are_as_if_out_of_stock(
 
   claim identical(
     ordinary_forecast(history, marks, plan, last_night),
-    row.forecast_keeping(without, plan, last_night),
+    row.forecast(without, plan, last_night),
   )
 }
 

@@ -7,12 +7,11 @@ import ./models/smoothing
 
 pub type Model = last_season | level | trend | season | trend_season | intermittent
 
-// Says whether to try the model against repeating last season. One that doesn't fit the case could
-// still win by chance, and its name would then mislead.
-pub fn is_challenger(model: Model, history: [F64?], season: Size) -> Bool {
+// Says whether to try the model on this row. One that doesn't fit the case could still win by
+// chance, and its name would then mislead.
+pub fn is_tried(model: Model, history: [F64?], season: Size) -> Bool {
   match model {
-    :last_season => false
-    :level | :trend => true
+    :last_season | :level | :trend => true
     :season | :trend_season => season > 1
     :intermittent => intermittent.is_rare(history)
   }

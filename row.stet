@@ -19,9 +19,11 @@ pub data Forecast { model: Model, typical_error: F64, units: List<F64> }
 
 pub type Outcome = too_little_history | bad_sales | made(Forecast)
 
-pub fn forecast(history: [F64?], plan: Plan) -> Outcome {
+// Returns tonight's winner's forecast, or that of last night's model if it's nearly as good.
+pub fn forecast(history: [F64?], plan: Plan, last_night: LastNight) -> Outcome {
   spec is_short = history.count(day => day is not none) < plan.withheld + 2 * plan.season
   spec has_bad_figure = any day in history { day is some(sold) and not (sold.abs() <= 1e100) }
+  spec winner = best_forecast(history, plan, baseline_of(history, plan))
 
   claim never panics
   claim terminates
@@ -34,6 +36,9 @@ pub fn forecast(history: [F64?], plan: Plan) -> Outcome {
 
   claim if result is :made(made) { made.typical_error >= 0.0 and made.typical_error.is_finite() }
 
+  // A model that doesn't fit the case is never named.
+  claim if result is :made(made) { is_tried_spec(made.model, history, plan.season) }
+
   // A trend never leaves an item that's still selling with next to nothing.
   claim if result is :made(made) and made.model is :trend | :trend_season {
     gives_half_spec(made.model, history, plan)
@@ -45,46 +50,41 @@ pub fn forecast(history: [F64?], plan: Plan) -> Outcome {
       and identical(made.typical_error, withheld_error(made.model, history, plan))
   }
 
-  // Last season is only set aside for a model that did better, and not just by rounding. No model
-  // did better still.
+  // Last season is only set aside for a model that did better, and not just by rounding.
   claim if result is :made(made) and made.model != :last_season {
     made.typical_error < withheld_error(:last_season, history, plan)
-      and beats(made.typical_error, withheld_error(:last_season, history, plan), history)
+      and beats_spec(made.typical_error, withheld_error(:last_season, history, plan), history)
   }
 
-  claim if result is :made(made) {
-    every model: Model {
-      if is_tried_spec(model, history, plan.season) and survives_refit(model, history, plan) {
-        not beats(withheld_error(model, history, plan), made.typical_error, history)
-      }
+  // Last night's model is kept just when it can be, and otherwise the answer is the winner's. The
+  // claims of `best_forecast` say what makes that the winner.
+  claim if result is :made(made) and last_night.model is none { identical(made, winner) }
+  claim if result is :made(made) and last_night.model is some(model) {
+    if can_be_kept(model, history, plan, winner, last_night.allowance) {
+      made.model == model
+    } else {
+      identical(made, winner)
     }
   }
 
-  // A model that doesn't fit the case is never named, and a tie goes to the one listed first.
+  // Keeping a model never costs more than the allowance.
   claim if result is :made(made) {
-    is_tried_spec(made.model, history, plan.season) and every model: Model {
-      if is_tried_spec(model, history, plan.season)
-          and survives_refit(model, history, plan)
-          and Int(model) < Int(made.model) {
-        withheld_error(model, history, plan) != made.typical_error
-      }
-    }
+    is_within_spec(made.typical_error, winner, last_night.allowance, history)
+  }
+
+  // Nor does it give nothing for the coming days when the winner would give something.
+  claim if result is :made(made) {
+    not gives_nothing_spec(made.model, history, plan)
+      or gives_nothing_spec(winner.model, history, plan)
   }
 
   if not has_enough_history(history, plan) { return :too_little_history }
   if not demand.is_usable(history) { return :bad_sales }
 
-  best = best_forecast(history, plan)
-  proof margin_decides(best.typical_error, withheld_error(:last_season, history, plan), history)
-  prove every model: Model {
-    error = withheld_error(model, history, plan)
-    beats(error, best.typical_error, history)
-      == (error + rounding_margin(history) < best.typical_error)
-  } by {
-    margin_decides(withheld_error(model, history, plan), best.typical_error, history)
-  }
-
-  :made(best)
+  baseline = baseline_of(history, plan)
+  best = best_forecast(history, plan, baseline)
+  proof allowance_only_adds(best.typical_error, last_night.allowance, baseline.margin)
+  :made(kept_forecast(history, plan, baseline, last_night, best) else best)
 }
 
 // It takes two seasons to tell a seasonal pattern from chance.

@@ -1,20 +1,21 @@
 import random
 
 const pairs = Plan { season: 2, withheld: 2, horizon: 3 }
+const first_night = LastNight { model: none, allowance: 0 }
 
 fn made(history: [F64?], plan: Plan) -> Forecast {
-  :made(found) = forecast(history, plan) else panic("the row was flagged")
+  :made(found) = forecast(history, plan, first_night) else panic("the row was flagged")
   found
 }
 
 test "a row needs two seasons of in-stock days besides the withheld ones" {
-  expect forecast([], pairs) is :too_little_history
-  expect forecast([1.0, 2.0, 1.0, 2.0, 1.0], pairs) is :too_little_history
-  expect forecast([1.0, 2.0, none, none, 1.0, 2.0, 1.0], pairs) is :too_little_history
-  expect forecast([1.0, 2.0, 1.0, 2.0, 1.0, 2.0], pairs) is :made(_)
+  expect forecast([], pairs, first_night) is :too_little_history
+  expect forecast([1.0, 2.0, 1.0, 2.0, 1.0], pairs, first_night) is :too_little_history
+  expect forecast([1.0, 2.0, none, none, 1.0, 2.0, 1.0], pairs, first_night) is :too_little_history
+  expect forecast([1.0, 2.0, 1.0, 2.0, 1.0, 2.0], pairs, first_night) is :made(_)
 }
 
-expect forecast([1.0, 2.0, F64.nan(), 2.0, 1.0, 2.0], pairs) is :bad_sales
+expect forecast([1.0, 2.0, F64.nan(), 2.0, 1.0, 2.0], pairs, first_night) is :bad_sales
 
 test "the error is the root mean square of the misses on withheld in-stock days" {
   // The first four days predict 10, 20, 10, 20, which miss by 1 and by 7.
@@ -285,7 +286,7 @@ test "the error is finite on the largest figures" (signs: List<Bool?>, season: F
 test "a model that overflows before the withheld days loses" {
   history = List.filled(6, some(1e308))
   expect withheld_error(:level, history, pairs) == F64.infinity()
-  expect best_forecast(history, pairs)
+  expect best_forecast(history, pairs, baseline_of(history, pairs))
     == Forecast { model: :last_season, typical_error: 0.0, units: [1e308; 3] }
 }
 
@@ -294,16 +295,16 @@ test "a winner that overflows when it's fitted again gives way" {
   huge = F64(2).powi(1021)
   var history = List.filled(8, some(huge))
   history[5] = huge * (1.0 + F64.epsilon())
-  expect choose(history, pairs, []) == (Model.level, 0.0)
+  expect choose(history, pairs, baseline_of(history, pairs), []) == (Model.level, 0.0)
 
-  found = best_forecast(history, pairs)
+  found = best_forecast(history, pairs, baseline_of(history, pairs))
   expect found.model is :last_season and found.units == [huge; 3]
 }
 
 test "the next best model takes the place of one that overflowed" {
   history = noisy(day => 20.0 + F64(day))
-  expect choose(history, weeks, []).0 is :trend
-  expect choose(history, weeks, [:trend]).0 is :trend_season
+  expect choose(history, weeks, baseline_of(history, weeks), []).0 is :trend
+  expect choose(history, weeks, baseline_of(history, weeks), [:trend]).0 is :trend_season
 }
 
 fn keeping(
@@ -312,8 +313,8 @@ fn keeping(
   allowance: Percent,
   plan: Plan = three_days,
 ) -> Forecast {
-  :made(found) = forecast_keeping(history, plan, LastNight { model, allowance })
-    else panic("the row was flagged")
+  :made(found) =
+    forecast(history, plan, LastNight { model, allowance }) else panic("the row was flagged")
   found
 }
 
@@ -404,7 +405,13 @@ test "a model that overflows when it's fitted again isn't kept" {
   expect withheld_error(:level, history, pairs) == 0.0
 
   last_night = LastNight { model: :level, allowance: 100 }
-  expect kept_forecast(history, pairs, last_night, best_forecast(history, pairs)) is none
+  expect kept_forecast(
+    history,
+    pairs,
+    baseline_of(history, pairs),
+    last_night,
+    best_forecast(history, pairs, baseline_of(history, pairs)),
+  ) is none
 }
 
 test "a kept model costs no more than the allowance" (

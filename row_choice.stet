@@ -2,10 +2,43 @@
 
 part of row
 
-// The winner is fitted again with the withheld days, since they're the most recent. If it's then
-// passed over, the next best model takes its place, so that one row can't fail the night.
-inline fn best_forecast(history: [F64?], plan: Plan) -> Forecast {
+// What a row's models are measured against. It's worked out once, for choosing and for keeping.
+data Baseline { last_season_error: F64, margin: F64 }
+
+// Returns the winner's forecast. It's fitted again with the withheld days, since they're the most
+// recent. If it's then passed over, the next best model takes its place, so that one row can't fail
+// the night.
+fn best_forecast(history: [F64?], plan: Plan, baseline: Baseline) -> Forecast {
   require has_enough_history(history, plan)
+
+  spec checked = is_checked(history, plan, baseline)
+
+  claim terminates
+  claim if checked { is_eligible(result.model, history, plan) }
+  claim survives_refit(result.model, history, plan)
+  claim if checked {
+    result.typical_error >= 0.0 and result.typical_error.is_finite()
+  }
+
+  // The forecast and the error are those of the model that's named.
+  claim identical(
+    some(result.units),
+    models.predict(result.model, history, plan.season, plan.horizon),
+  )
+  claim if checked {
+    identical(result.typical_error, withheld_error(result.model, history, plan))
+  }
+
+  // No model did better, and a tie goes to the one listed first.
+  claim every model: Model {
+    if checked
+        and is_tried_spec(model, history, plan.season)
+        and survives_refit(model, history, plan) {
+      error = withheld_error(model, history, plan)
+      not beats_spec(error, result.typical_error, history)
+        and (Int(model) >= Int(result.model) or error != result.typical_error)
+    }
+  }
 
   var passed_over = List<Model>()
   loop {
@@ -13,7 +46,7 @@ inline fn best_forecast(history: [F64?], plan: Plan) -> Forecast {
     invariant passed_over.size <= Model.all.count(model => passed_over.has(model))
     decreases Model.all.size - passed_over.size
 
-    (model, typical_error) = choose(history, plan, passed_over)
+    (model, typical_error) = choose(history, plan, baseline, passed_over)
     if refit(model, history, plan) is some(units) {
       return Forecast { model, typical_error, units }
     }
@@ -25,44 +58,74 @@ inline fn best_forecast(history: [F64?], plan: Plan) -> Forecast {
 
 // Returns the model with the least error on the withheld days, and that error. A tie goes to
 // repeating last season, and otherwise to the model that's listed first.
-fn choose(history: [F64?], plan: Plan, passed_over: [Model]) -> (Model, F64) {
+fn choose(history: [F64?], plan: Plan, baseline: Baseline, passed_over: [Model]) -> (Model, F64) {
   require has_enough_history(history, plan)
 
-  claim identical(result.1, withheld_error(result.0, history, plan))
-  claim if demand.is_in_range(history) { result.1 >= 0.0 and result.1.is_finite() }
-  claim result.0 is :last_season
-    or is_tried_spec(result.0, history, plan.season)
-      and not passed_over.has(result.0)
-      and result.1 + rounding_margin(history) < withheld_error(:last_season, history, plan)
+  spec checked = is_checked(history, plan, baseline)
+
+  claim result.0 is :last_season or not passed_over.has(result.0)
+  claim if checked { is_eligible(result.0, history, plan) }
+  claim if checked { identical(result.1, withheld_error(result.0, history, plan)) }
+  claim if checked { result.1 >= 0.0 and result.1.is_finite() }
   claim every model: Model {
-    if is_tried_spec(model, history, plan.season) and not passed_over.has(model) {
+    if checked and is_tried_spec(model, history, plan.season) and not passed_over.has(model) {
       error = withheld_error(model, history, plan)
-      not (error + rounding_margin(history) < result.1)
+      not beats_spec(error, result.1, history)
         and (Int(model) >= Int(result.0) or error != result.1)
     }
   }
 
-  margin = rounding_margin(history)
-  var best = Model.last_season, least = withheld_error(:last_season, history, plan)
+  var best = Model.last_season, least = baseline.last_season_error
   for at, model in Model.all {
-    invariant identical(least, withheld_error(best, history, plan)) and Int(best) <= at
-    invariant best is :last_season or least + margin < withheld_error(:last_season, history, plan)
+    invariant Int(best) <= at
+    invariant if checked { identical(least, withheld_error(best, history, plan)) }
+    invariant best is :last_season or beats(least, baseline.last_season_error, baseline.margin)
     invariant every other: Model {
-      if (Int(other) < at or other is :last_season)
+      if checked
+          and (Int(other) < at or other is :last_season)
           and is_tried_spec(other, history, plan.season)
           and not passed_over.has(other) {
-        not (withheld_error(other, history, plan) + margin < least)
+        not beats(withheld_error(other, history, plan), least, baseline.margin)
           and (Int(other) >= Int(best) or withheld_error(other, history, plan) != least)
       }
     }
 
-    if passed_over.has(model) or not models.is_challenger(model, history, plan.season) { continue }
-    error = withheld_error(model, history, plan)
-    if error + margin < least { (best, least) = (model, error) }
+    if passed_over.has(model) { continue }
+    error = eligible_error(model, history, plan, baseline) else continue
+    if beats(error, least, baseline.margin) { (best, least) = (model, error) }
   }
 
   (best, least)
 }
+
+// Returns the model's error, or none if the model may neither win nor be kept. It has to be tried
+// for this row, and any model but last season has to beat last season.
+fn eligible_error(model: Model, history: [F64?], plan: Plan, baseline: Baseline) -> F64? {
+  require has_enough_history(history, plan)
+
+  claim if is_checked(history, plan, baseline) {
+    error = withheld_error(model, history, plan)
+    identical(result, if is_eligible(model, history, plan) { some(error) } else { none })
+  }
+
+  if model is :last_season { return baseline.last_season_error }
+  if not models.is_tried(model, history, plan.season) { return none }
+  error = withheld_error(model, history, plan)
+  if beats(error, baseline.last_season_error, baseline.margin) { error } else { none }
+}
+
+fn baseline_of(history: [F64?], plan: Plan) -> Baseline {
+  require has_enough_history(history, plan)
+
+  claim if demand.is_in_range(history) { is_checked(history, plan, result) }
+
+  Baseline {
+    last_season_error: withheld_error(:last_season, history, plan),
+    margin: rounding_margin(history),
+  }
+}
+
+fn beats(error: F64, other: F64, margin: F64) -> Bool { error + margin < other }
 
 // Two models can reach the same predictions by different sums, which round differently, by around
 // 1e-16 of the largest figure in them. The margin is this share of that figure.
@@ -77,6 +140,16 @@ fn rounding_margin(history: [F64?]) -> F64 {
 
   claim result == 0.0
     or any day in history { day is some(units) and trillionth_of(units) == result }
+
+  // So with this margin `beats` agrees with its twin, and only a smaller error can beat another.
+  claim if demand.is_in_range(history) and demand.known_days(history) >= 1 {
+    every error: F64 {
+      every other: F64 {
+        beats(error, other, result) == beats_spec(error, other, history)
+          and (error < other or not beats(error, other, result))
+      }
+    }
+  }
 
   var margin = 0.0
   for day in history {

@@ -10,7 +10,7 @@ part of row
 spec fn trillionth_of(units: F64) -> F64 { 1e-12 * units.abs() }
 
 // Says that `error` is less than `other` by more than a trillionth of each of the row's figures.
-spec fn beats(error: F64, other: F64, history: [F64?]) -> Bool {
+spec fn beats_spec(error: F64, other: F64, history: [F64?]) -> Bool {
   every day in history {
     if day is some(units) { error + trillionth_of(units) < other }
   }
@@ -32,7 +32,7 @@ spec fn survives_refit(model: Model, history: [F64?], plan: Plan) -> Bool {
     and (model is not :trend | :trend_season or gives_half_spec(model, history, plan))
 }
 
-// The models that a row is owed a try of, stated apart from `models.is_challenger`.
+// The models that a row is owed a try of. Its twin is `models.is_tried`.
 spec fn is_tried_spec(model: Model, history: [F64?], season: Int) -> Bool {
   match model {
     :last_season | :level | :trend => true
@@ -44,21 +44,37 @@ spec fn is_tried_spec(model: Model, history: [F64?], season: Int) -> Bool {
   }
 }
 
+// Says that the row's figures are usable and the baseline is theirs, as `forecast` makes sure. It's
+// a condition in claims, and not a `require`, since the tests of overflow use larger figures.
+spec fn is_checked(history: [F64?], plan: Plan, baseline: Baseline) -> Bool {
+  require has_enough_history(history, plan)
+
+  demand.is_in_range(history)
+    and identical(baseline.last_season_error, withheld_error(:last_season, history, plan))
+    and identical(baseline.margin, rounding_margin(history))
+}
+
+// Says that the model is tried, and either is last season or beats it.
+spec fn is_eligible(model: Model, history: [F64?], plan: Plan) -> Bool {
+  require has_enough_history(history, plan)
+
+  if not is_tried_spec(model, history, plan.season) { return false }
+  error = withheld_error(model, history, plan)
+  model is :last_season or beats_spec(error, withheld_error(:last_season, history, plan), history)
+}
+
 spec fn can_be_kept(
   model: Model,
   history: [F64?],
   plan: Plan,
   winner: Forecast,
-  allowance: Int,
+  allowance: Percent,
 ) -> Bool {
   require has_enough_history(history, plan)
 
-  error = withheld_error(model, history, plan)
-  is_tried_spec(model, history, plan.season)
+  is_eligible(model, history, plan)
     and survives_refit(model, history, plan)
-    and is_within(error, winner, allowance, history)
-    and (model is :last_season
-      or beats(error, withheld_error(:last_season, history, plan), history))
+    and is_within_spec(withheld_error(model, history, plan), winner, allowance, history)
     and (not gives_nothing_spec(model, history, plan)
       or gives_nothing_spec(winner.model, history, plan))
 }
@@ -68,7 +84,7 @@ spec fn gives_nothing_spec(model: Model, history: [F64?], plan: Plan) -> Bool {
     and every units in coming { units == 0.0 }
 }
 
-spec fn is_within(error: F64, winner: Forecast, allowance: Int, history: [F64?]) -> Bool {
+spec fn is_within_spec(error: F64, winner: Forecast, allowance: Percent, history: [F64?]) -> Bool {
   error <= winner.typical_error * (1.0 + F64(allowance) / 100.0) + rounding_margin(history)
 }
 
@@ -80,11 +96,4 @@ proof fn allowance_only_adds(error: F64, allowance: Percent, margin: F64) {
   factor = 1.0 + F64(allowance) / 100.0
   prove 1.0 <= factor <= 2.0
   prove error * 1.0 <= error * factor
-}
-
-proof fn margin_decides(error: F64, other: F64, history: [F64?]) {
-  require demand.is_in_range(history), demand.known_days(history) >= 1
-
-  claim beats(error, other, history) == (error + rounding_margin(history) < other)
-  claim if beats(error, other, history) { error < other }
 }
