@@ -1,4 +1,5 @@
 import random
+import ./helpers { rounded }
 import ./models { Model }
 
 const weeks = Plan { season: 7, withheld: 28, horizon: 3 }
@@ -33,8 +34,6 @@ fn Product.made(self) -> (Forecast, List<Lift>) {
   :made(found, learned) = @outcome() else panic("the row was flagged")
   (found, learned)
 }
-
-fn rounded(figure: F64) -> Text { figure.to_fixed(4).without_trailing_zeros() }
 
 // Returns the model, its typical error, the forecast and the lifts.
 fn Product.summary(self) -> Text {

@@ -1,4 +1,5 @@
 import random
+import ./helpers { figures_of }
 
 const unlearned = Lift { factor: 1.0, days: 0 }
 
@@ -71,7 +72,7 @@ test "the lifts are those of a plain search for each day's neighbors" (seed: u32
   marked_in_ten = rng.below(11)
   marks =
     List.filled_by(days, _ => u8(if rng.below(10) < marked_in_ten { 1 + rng.below(3) } else { 0 }))
-  expect learn(sales.map(day => day.map(units => F64(units))), marks, 3, season)
+  expect learn(figures_of(sales), marks, 3, season)
     == List.filled_by(3, at => plain_lift(sales, marks, u8(at + 1), season))
 }
 

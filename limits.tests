@@ -2,6 +2,7 @@
 // shop would like, so a change that improves one should change its test and README.md too.
 
 import ./events
+import ./helpers { after_high_season, rounded }
 import ./lifts { Lift }
 import ./row { Forecast, LastNight, Plan }
 
@@ -28,8 +29,6 @@ fn Product.made(self) -> (Forecast, Lift) {
   (found, learned[0])
 }
 
-fn rounded(figure: F64) -> Text { figure.to_fixed(4).without_trailing_zeros() }
-
 // Returns the model, its typical error and the first week of the forecast.
 fn Product.summary(self) -> Text {
   found = @made().0
@@ -53,8 +52,7 @@ test "no lift raises an ordinary forecast of zero" {
 }
 
 test "after a sharp drop, the old weekly pattern can leave most days at zero" {
-  week = [7, 7, 8, 9, 11, 17, 11]
-  var product = selling(126, day => week[day % 7] * if day < 94 { 10 } else { 1 })
+  var product = Product { history: after_high_season(126) }
   product.plan.horizon = 28
   expect product.summary() == "trend_season 10.0151: 0 0 0 0 0 44.8823 0"
   expect product.total() == "154.3885"

@@ -1,3 +1,5 @@
+import ./helpers { largest_figures }
+
 test "a falling trend stops at zero" {
   predicted = predict(:trend, List.filled_by(50, day => some(F64(100 - 2 * day))), 7, 20)
     else panic("it overflowed")
@@ -5,7 +7,7 @@ test "a falling trend stops at zero" {
 }
 
 test "no model overflows on the largest figures" (signs: List<Bool?>, period: u8) {
-  history = signs.map(day => day.map(is_up => if is_up { 1e100 } else { -1e100 })) + [some(1e100)]
+  history = largest_figures(signs) + [some(1e100)]
   predicted = predict(each(Model.all), history, Int(period) + 1, 30) else panic("it overflowed")
   expect predicted.all(units => 0.0 <= units < 1e105)
 }

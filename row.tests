@@ -1,4 +1,5 @@
 import random
+import ./helpers { after_high_season, ending_in_a_large_return, figures_of, largest_figures, noisy }
 
 const pairs = Plan { season: 2, withheld: 2, horizon: 3 }
 const first_night = LastNight { model: none, allowance: 0 }
@@ -29,12 +30,6 @@ test "a day of returns is forecast at zero" {
 
 const weeks = Plan { season: 7, withheld: 28, horizon: 14 }
 const weekend = [0.0, 0.0, 0.0, 0.0, 10.0, 40.0, 30.0]
-
-// Returns 30 weeks of sales, each within 3 units of its expected value.
-fn noisy(expected: fn(Int) -> F64) -> List<F64?> {
-  var rng = random.new(1)
-  List.filled_by(210, day => some(expected(day) + 6.0 * rng.float() - 3.0))
-}
 
 test "each shape of sales gets the model that's made for it" {
   expect made(noisy(day => 20.0 + F64(day)), weeks).model is :trend
@@ -135,12 +130,6 @@ test "a trend carries on into the forecast, and days before the launch don't aff
 
 const four_weeks = Plan { ..weeks, horizon: 28 }
 
-// Sells 70 a week from day 94 on, and ten times that before.
-fn after_high_season(days: Size) -> List<F64?> {
-  week = [7.0, 7.0, 8.0, 9.0, 11.0, 17.0, 11.0]
-  List.filled_by(days, day => some(week[day % 7] * if day < 94 { 10.0 } else { 1.0 }))
-}
-
 test "four weeks after its sales drop, an item gets its level, whatever the horizon" {
   horizon = each(1, 28)
   found = made(after_high_season(122), Plan { ..weeks, horizon })
@@ -221,10 +210,8 @@ test "a day that was out of stock all through the quiet weeks keeps its older sa
 }
 
 test "one large return is used as it stands, and can take the forecast to zero" {
-  var history = noisy(_ => 5.0)
-  expect made(history, weeks).units.all(units => units > 2.0)
-  history[209] = -3000.0
-  expect made(history, weeks).units.all(units => units == 0.0)
+  expect made(noisy(_ => 5.0), weeks).units.all(units => units > 2.0)
+  expect made(ending_in_a_large_return(), weeks).units.all(units => units == 0.0)
 }
 
 type Few = Int where 1 <= it <= 3
@@ -238,7 +225,7 @@ fn trend_is_under_both_halves(history: [F64?], plan: Plan) -> Bool {
 
 test "the winner is the best of the models" (days: List<i8?>, season: Few, withheld: Few) {
   // If the steady days come last, last season is perfect on them and no other model can win.
-  (drawn, steady) = (days.map(day => day.map(units => F64(units))), List.filled(9, some(1.0)))
+  (drawn, steady) = (figures_of(days), List.filled(9, some(1.0)))
   history = each(steady + drawn, drawn + steady)
   plan = Plan { season, withheld, horizon: 4 }
   found = made(history, plan)
@@ -257,6 +244,17 @@ test "the winner is the best of the models" (days: List<i8?>, season: Few, withh
   expect season > 1 or found.model is not :season | :trend_season
 }
 
+// Sells 100 for four weeks, then `settled` for nearly two years, and `later` in the last four
+// weeks. One day of the week is out of stock in between, so last season still repeats the 100
+// there.
+fn settled_long_ago(settled: F64, later: F64) -> List<F64?> {
+  List.filled_by(700, day => {
+    if day < 28 { return some(100.0) }
+    if day >= 672 { return some(later) }
+    if day % 7 == 0 { none } else { some(settled) }
+  })
+}
+
 // These two build their ties from the sales, and don't look at the errors, which are rounded.
 test "no seasonal model beats a season that repeated exactly" (pattern: [i8; 7], later: [i8; 7]) {
   (unit, seasons) = (each(1.0, 0.1, 1e-9, 1e9), each(2, 6, 100))
@@ -266,20 +264,23 @@ test "no seasonal model beats a season that repeated exactly" (pattern: [i8; 7],
 }
 
 test "no trend beats the level of sales that settled long ago" (settled: u8, later: u8) {
-  // One day of the week is out of stock from the change on, so last season does worse than both.
-  history = List.filled_by(700, day => {
-    if day < 28 { return some(100.0) }
-    if day >= 672 { return some(0.1 * F64(later)) }
-    if day % 7 == 0 { none } else { some(0.1 * F64(settled)) }
-  })
-
+  history = settled_long_ago(0.1 * F64(settled), 0.1 * F64(later))
   expect made(history, weeks).model is not :trend
 }
 
 test "the error is finite on the largest figures" (signs: List<Bool?>, season: Few, withheld: Few) {
-  days = signs.map(day => day.map(is_up => if is_up { 1e100 } else { -1e100 }))
+  days = largest_figures(signs)
   found = made(List.filled(9, some(1e100)) + days, Plan { season, withheld, horizon: 4 })
   expect 0.0 <= found.typical_error < 2.1e100
+}
+
+// Seven of these can be added up, but eight can't.
+const huge = F64(2).powi(1021)
+
+fn overflowing_on_a_refit() -> List<F64?> {
+  var history = List.filled(8, some(huge))
+  history[5] = huge * (1.0 + F64.epsilon())
+  history
 }
 
 // No short row of usable figures overflows, so these two tests go in below the check for those.
@@ -291,10 +292,7 @@ test "a model that overflows before the withheld days loses" {
 }
 
 test "a winner that overflows when it's fitted again gives way" {
-  // Seven of these can be added up, but eight can't.
-  huge = F64(2).powi(1021)
-  var history = List.filled(8, some(huge))
-  history[5] = huge * (1.0 + F64.epsilon())
+  history = overflowing_on_a_refit()
   expect choose(history, pairs, baseline_of(history, pairs), []) == (Model.level, 0.0)
 
   found = best_forecast(history, pairs, baseline_of(history, pairs))
@@ -365,8 +363,7 @@ test "a model whose only sale is on a coming day past the horizon is kept" {
 }
 
 test "a model that forecasts nothing is kept when the winner does too" {
-  var history = noisy(_ => 5.0)
-  history[209] = -3000.0
+  history = ending_in_a_large_return()
   (winner, kept) = (made(history, four_weeks), keeping(history, :level, 100, four_weeks))
   expect winner.model is :trend and winner.units == [0.0; 28]
   expect kept.model is :level and kept.units == [0.0; 28]
@@ -387,11 +384,7 @@ test "a model that's within the allowance isn't kept if last season did better" 
 
 test "an allowance of 0 keeps a model that's behind only by rounding" {
   // A trend is all but gone after sales have been settled for so long.
-  history = List.filled_by(700, day => {
-    if day < 28 { return some(100.0) }
-    if day < 672 and day % 7 == 0 { none } else { some(0.2) }
-  })
-
+  history = settled_long_ago(0.2, 0.2)
   (winner, kept) = (made(history, three_days), keeping(history, :trend, 0))
   expect winner.model is :level and kept.model is :trend
   expect kept.typical_error > winner.typical_error
@@ -399,9 +392,7 @@ test "an allowance of 0 keeps a model that's behind only by rounding" {
 
 // Like the other tests of overflow, this goes in below the check for usable figures.
 test "a model that overflows when it's fitted again isn't kept" {
-  huge = F64(2).powi(1021)
-  var history = List.filled(8, some(huge))
-  history[5] = huge * (1.0 + F64.epsilon())
+  history = overflowing_on_a_refit()
   expect withheld_error(:level, history, pairs) == 0.0
 
   last_night = LastNight { model: :level, allowance: 100 }
@@ -420,7 +411,7 @@ test "a kept model costs no more than the allowance" (
   withheld: Few,
   allowance: Percent,
 ) {
-  history = List.filled(9, some(1.0)) + days.map(day => day.map(units => F64(units)))
+  history = List.filled(9, some(1.0)) + figures_of(days)
   (plan, model) = (Plan { season, withheld, horizon: 4 }, each(Model.all))
   (winner, found) = (made(history, plan), keeping(history, model, allowance, plan))
   expect found == winner or found.model == model
@@ -464,7 +455,7 @@ test "the horizon changes neither the model nor any day of its forecast" (
   withheld: Few,
   allowance: Percent,
 ) {
-  history = List.filled(9, some(1.0)) + days.map(day => day.map(units => F64(units)))
+  history = List.filled(9, some(1.0)) + figures_of(days)
   (model, horizon) = (each(Model.all), each(1, 2, 3))
   long = keeping(history, model, allowance, Plan { season, withheld, horizon: 9 })
   expect keeping(history, model, allowance, Plan { season, withheld, horizon })

@@ -1,3 +1,5 @@
+import ../helpers { figures_of }
+
 // Sells 10 units every fifth day.
 fn every_fifth(days: Size) -> List<F64?> {
   List.filled_by(days, day => some(if day % 5 == 2 { 10.0 } else { 0.0 }))
@@ -34,7 +36,7 @@ fn plain_fit(known: [F64], chance_weight: F64, size_weight: F64) -> (F64, F64) {
 }
 
 test "the lanes agree with the best plain fit" (days: List<i8?>) {
-  history = days.map(day => day.map(units => F64(units))) + [some(0.0)]
+  history = figures_of(days) + [some(0.0)]
   known = history.filter_map(day => day)
   var fits = List<(F64, F64)>()
   for chance_weight in [0.005, 0.02, 0.05, 0.15] {

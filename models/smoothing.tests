@@ -1,4 +1,5 @@
 import random
+import ../helpers { figures_of }
 
 fn days(count: Size, units: fn(Int) -> F64) -> List<F64?> {
   List.filled_by(count, day => some(units(day)))
@@ -153,7 +154,7 @@ type Period = Int where 1 <= it <= 9
 
 test "the lanes agree with the best plain fit" (first: u8, rest: List<u8?>, period: Period) {
   weights = each(level, trend, season, trend_season)
-  history = rest.map(day => day.map(units => F64(units))) + [some(F64(first))]
+  history = figures_of(rest) + [some(F64(first))]
   fits = List.filled_by(lanes, k => {
     (alpha, beta) = (weights.level[k], weights.trend[k] / weights.level[k])
     plain_fit(history, period, weights.is_seasonal, alpha, beta, weights.season[k], 10)
@@ -175,7 +176,7 @@ test "a stock-out of any length moves tomorrow's forecast by at most a day's tre
   seasons_out: u8,
 ) {
   weights = each(level, trend, season, trend_season)
-  history = [some(F64(first))] + rest.map(day => day.map(units => F64(units)))
+  history = [some(F64(first))] + figures_of(rest)
   before = predict(weights, history, period, period + 1)
   after = predict(weights, history + List<F64?>.filled(period * seasons_out, none), period, 1)
 
@@ -190,10 +191,7 @@ test "whole seasons out of stock change no seasonal forecast, wherever they fall
   period: Period,
   seasons_out: u8,
 ) {
-  (start, end) = (
-    before.map(day => day.map(units => F64(units))),
-    [some(1.0)] + after.map(day => day.map(units => F64(units))),
-  )
+  (start, end) = (figures_of(before), [some(1.0)] + figures_of(after))
   stock_out = List<F64?>.filled(period * seasons_out, none)
   usual = predict(season, start + end, period, 10)
   expect predict(season, start + stock_out + end, period, 10) == usual
