@@ -4,8 +4,14 @@ import ./helpers { after_high_season, ending_in_a_large_return, figures_of, larg
 const pairs = Plan { season: 2, withheld: 2, horizon: 3 }
 const first_night = LastNight { model: none, allowance: 0 }
 
-fn made(history: [F64?], plan: Plan) -> Forecast {
-  :made(found) = forecast(history, plan, first_night) else panic("the row was flagged")
+fn made(
+  history: [F64?],
+  plan: Plan,
+  last_model: Model? = none,
+  allowance: Percent = 0,
+) -> Forecast {
+  :made(found) = forecast(history, plan, LastNight { model: last_model, allowance })
+    else panic("the row was flagged")
   found
 }
 
@@ -141,7 +147,12 @@ test "an item gets about what it sells on each night, three to four weeks after 
 }
 
 test "a trend that's sliding to nothing neither wins nor is kept" {
-  found = keeping(ramp(109, -1, 100), each(none, some(Model.trend), some(Model.trend_season)), 100)
+  found = made(
+    ramp(109, -1, 100),
+    three_days,
+    each(none, some(Model.trend), some(Model.trend_season)),
+    100,
+  )
   expect describe(found) == "level 16.6953: 10.1111 10.1111 10.1111"
 }
 
@@ -305,46 +316,38 @@ test "the next best model takes the place of one that overflowed" {
   expect choose(history, weeks, baseline_of(history, weeks), [:trend]).0 is :trend_season
 }
 
-fn keeping(
-  history: [F64?],
-  model: Model?,
-  allowance: Percent,
-  plan: Plan = three_days,
-) -> Forecast {
-  :made(found) =
-    forecast(history, plan, LastNight { model, allowance }) else panic("the row was flagged")
-  found
-}
-
 const elevens = List.filled_by(70, day => some(F64(10 + day % 11)))
 const usual_answer = "trend 3.3510: 14.7911 14.7920 14.7930"
 
 test "a product with no model from last night gets the winner" {
   expect summary(elevens) == usual_answer
-  expect keeping(elevens, none, each(0, 10, 100)) == made(elevens, three_days)
+  expect made(elevens, three_days, none, each(0, 10, 100)) == made(elevens, three_days)
 }
 
 test "last night's model is kept just when its error is within the allowance" {
-  expect describe(keeping(elevens, :season, 23)) == "season 4.0975: 15.1819 14.8692 14.5469"
-  expect describe(keeping(elevens, :season, 22)) == usual_answer
+  expect describe(made(elevens, three_days, :season, 23))
+    == "season 4.0975: 15.1819 14.8692 14.5469"
+  expect describe(made(elevens, three_days, :season, 22)) == usual_answer
 }
 
 test "last season can be kept too" {
-  expect describe(keeping(elevens, :last_season, 28))
+  expect describe(made(elevens, three_days, :last_season, 28))
     == "last_season 4.2720: 18.0000 19.0000 20.0000"
-  expect describe(keeping(elevens, :last_season, 27)) == usual_answer
+  expect describe(made(elevens, three_days, :last_season, 27)) == usual_answer
 }
 
 test "a model that isn't tried tonight isn't kept" {
-  expect describe(keeping(elevens, :intermittent, 100)) == usual_answer
+  expect describe(made(elevens, three_days, :intermittent, 100)) == usual_answer
   daily = Plan { ..three_days, season: 1 }
-  expect keeping(elevens, each(Model.season, :trend_season), 100, daily) == made(elevens, daily)
+  expect made(elevens, daily, each(Model.season, :trend_season), 100) == made(elevens, daily)
 }
 
 test "a rare item keeps the intermittent model" {
   history = List.filled_by(70, day => some(if day % 4 == 0 { 6.0 } else { 0.0 }))
-  expect describe(keeping(history, :intermittent, 1)) == "intermittent 2.5990: 1.5418 1.5418 1.5418"
-  expect describe(keeping(history, :intermittent, 0)) == "level 2.5981: 1.5117 1.5117 1.5117"
+  expect describe(made(history, three_days, :intermittent, 1))
+    == "intermittent 2.5990: 1.5418 1.5418 1.5418"
+  expect describe(made(history, three_days, :intermittent, 0))
+    == "level 2.5981: 1.5117 1.5117 1.5117"
 }
 
 // Sells 5 on every tenth day of 70, from day `first` on.
@@ -353,25 +356,25 @@ fn every_tenth_day(first: Int) -> List<F64?> {
 }
 
 test "a model that forecasts nothing isn't kept when the winner forecasts something" {
-  expect describe(keeping(every_tenth_day(2), :last_season, 10))
+  expect describe(made(every_tenth_day(2), three_days, :last_season, 10))
     == "level 1.5465: 0.5233 0.5233 0.5233"
 }
 
 test "a model whose only sale is on a coming day past the horizon is kept" {
-  expect describe(keeping(every_tenth_day(9), :last_season, 100))
+  expect describe(made(every_tenth_day(9), three_days, :last_season, 100))
     == "last_season 2.5000: 0.0000 0.0000 0.0000"
 }
 
 test "a model that forecasts nothing is kept when the winner does too" {
   history = ending_in_a_large_return()
-  (winner, kept) = (made(history, four_weeks), keeping(history, :level, 100, four_weeks))
+  (winner, kept) = (made(history, four_weeks), made(history, four_weeks, :level, 100))
   expect winner.model is :trend and winner.units == [0.0; 28]
   expect kept.model is :level and kept.units == [0.0; 28]
 }
 
 test "a model that only ties with last season isn't kept" {
   history = List.filled(70, some(each(0.0, 0.1, 7.0)))
-  expect keeping(history, each(Model.all), each(0, 100)).model is :last_season
+  expect made(history, three_days, each(Model.all), each(0, 100)).model is :last_season
 }
 
 test "a model that's within the allowance isn't kept if last season did better" {
@@ -379,13 +382,13 @@ test "a model that's within the allowance isn't kept if last season did better" 
   (winner, level) = (made(history, three_days), withheld_error(:level, history, three_days))
   expect winner.model is not :last_season
   expect withheld_error(:last_season, history, three_days) < level < 2.0 * winner.typical_error
-  expect keeping(history, :level, 100) == winner
+  expect made(history, three_days, :level, 100) == winner
 }
 
 test "an allowance of 0 keeps a model that's behind only by rounding" {
   // A trend is all but gone after sales have been settled for so long.
   history = settled_long_ago(0.2, 0.2)
-  (winner, kept) = (made(history, three_days), keeping(history, :trend, 0))
+  (winner, kept) = (made(history, three_days), made(history, three_days, :trend, 0))
   expect winner.model is :level and kept.model is :trend
   expect kept.typical_error > winner.typical_error
 }
@@ -413,7 +416,7 @@ test "a kept model costs no more than the allowance" (
 ) {
   history = List.filled(9, some(1.0)) + figures_of(days)
   (plan, model) = (Plan { season, withheld, horizon: 4 }, each(Model.all))
-  (winner, found) = (made(history, plan), keeping(history, model, allowance, plan))
+  (winner, found) = (made(history, plan), made(history, plan, model, allowance))
   expect found == winner or found.model == model
   expect some(found.units) == models.predict(found.model, history, season, 4)
   expect found.typical_error == withheld_error(found.model, history, plan)
@@ -433,7 +436,7 @@ test "an item that sells every day gets at least half of that, however far it dr
     some(week[day % 7] * if day < days - days_since { F64(times) } else { 1.0 })
   })
 
-  found = keeping(history, Model.all.get(rng.below(7)), rng.below(101), four_weeks)
+  found = made(history, four_weeks, Model.all.get(rng.below(7)), rng.below(101))
   expect found.units.sum() >= 4.0 * week.sum() / 2.0
 }
 
@@ -444,7 +447,7 @@ test "keeping a model never takes a rare seller from something to nothing" (seed
     some(if rng.below(one_in) == 0 { F64(rng.below(8) - 2) } else { 0.0 })
   })
 
-  found = keeping(history, each(Model.all), rng.below(101), four_weeks)
+  found = made(history, four_weeks, each(Model.all), rng.below(101))
   expect found.units.sum() > 0.0 or made(history, four_weeks).units.sum() == 0.0
 }
 
@@ -457,7 +460,7 @@ test "the horizon changes neither the model nor any day of its forecast" (
 ) {
   history = List.filled(9, some(1.0)) + figures_of(days)
   (model, horizon) = (each(Model.all), each(1, 2, 3))
-  long = keeping(history, model, allowance, Plan { season, withheld, horizon: 9 })
-  expect keeping(history, model, allowance, Plan { season, withheld, horizon })
+  long = made(history, Plan { season, withheld, horizon: 9 }, model, allowance)
+  expect made(history, Plan { season, withheld, horizon }, model, allowance)
     == Forecast { ..long, units: long.units[..horizon] }
 }
