@@ -2,7 +2,7 @@
 // shop would like, so a change that improves one should change its test and README.md too.
 
 import ./events
-import ./helpers { after_high_season, rounded }
+import ./helpers { after_high_season, ending_in_a_large_return, noisy, rounded }
 import ./lifts { Lift }
 import ./row { Forecast, LastNight, Plan }
 
@@ -36,6 +36,25 @@ fn Product.summary(self) -> Text {
 }
 
 fn Product.total(self) -> Text { rounded(@made().0.units.sum()) }
+
+test "an item that sold nothing lately is forecast at zero, and more withheld days help it" {
+  // It sells every tenth day, until the last five weeks.
+  var product = selling(210, day => if day % 10 == 4 and day < 175 { 5 } else { 0 })
+  product.plan.horizon = 14
+  expect product.made().0 == Forecast { model: :last_season, typical_error: 0.0, units: [0.0; 14] }
+
+  product.plan.withheld = 84
+  expect product.made().0.units.any(units => units > 0.0)
+}
+
+test "one large return is used as it stands, and can take the forecast to zero" {
+  var product = Product { history: noisy(_ => 5.0) }
+  product.plan.horizon = 14
+  expect product.made().0.units.all(units => units > 2.0)
+
+  product.history = ending_in_a_large_return()
+  expect product.made().0.units.all(units => units == 0.0)
+}
 
 test "a slow seller whose promotion sold nothing gets nothing for the next one" {
   var product = selling(70, day => if day % 4 == 0 { 6 } else { 0 })
