@@ -59,19 +59,19 @@ fn extrapolate(model: Model, history: [F64?], season: Size, horizon: Size) -> Li
     :last_season => every ahead, units in result {
       identical(units, last_season.repeated(history, season, history.size + ahead))
     }
-    :level => smoothing.is_forecast(smoothing.level, history, season, result)
-    :trend => smoothing.is_forecast(smoothing.trend, history, season, result)
-    :season => smoothing.is_forecast(smoothing.season, history, season, result)
-    :trend_season => smoothing.is_forecast(smoothing.trend_season, history, season, result)
+    :level => smoothing.is_forecast(smoothing.level_family, history, season, result)
+    :trend => smoothing.is_forecast(smoothing.trend_family, history, season, result)
+    :season => smoothing.is_forecast(smoothing.season_family, history, season, result)
+    :trend_season => smoothing.is_forecast(smoothing.trend_season_family, history, season, result)
     :intermittent => every units in result { intermittent.is_rate_of(demand.known(history), units) }
   }
 
   match model {
     :last_season => last_season.predict(history, season, horizon)
-    :level => smoothing.predict(smoothing.level, history, season, horizon)
-    :trend => smoothing.predict(smoothing.trend, history, season, horizon)
-    :season => smoothing.predict(smoothing.season, history, season, horizon)
-    :trend_season => smoothing.predict(smoothing.trend_season, history, season, horizon)
+    :level => smoothing.predict(smoothing.level_family, history, season, horizon)
+    :trend => smoothing.predict(smoothing.trend_family, history, season, horizon)
+    :season => smoothing.predict(smoothing.season_family, history, season, horizon)
+    :trend_season => smoothing.predict(smoothing.trend_season_family, history, season, horizon)
     :intermittent => intermittent.predict(history, horizon)
   }
 }

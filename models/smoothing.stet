@@ -11,36 +11,43 @@ const lanes = 16
 
 type Lanes = [F64; lanes]
 
-// Each weight is the share of a day's miss that goes into that part. Smaller weights come first,
-// so that a tie goes to the steadier fit.
-pub type Family { is_seasonal: Bool, level: Lanes, trend: Lanes, season: Lanes }
+// One model's weights, with a choice of them in each lane. The level and the trend each take their
+// share of a day's miss. A seasonal amount takes its share of the miss less the recent mean miss.
+// Smaller weights come first, so that a tie goes to the steadier fit.
+pub type Family {
+  is_seasonal: Bool,
+  level_weights: Lanes,
+  trend_weights: Lanes,
+  amount_weights: Lanes,
+}
 
-pub const level = family(
+pub const level_family = family_of(
   [0.005, 0.01, 0.02, 0.03, 0.05, 0.07, 0.1, 0.13, 0.17, 0.22, 0.3, 0.4, 0.5, 0.6, 0.75, 0.9],
   [0.0],
   [0.0],
 )
 
-pub const trend = family([0.02, 0.05, 0.15, 0.4], [0.01, 0.03, 0.1, 0.2], [0.0])
-pub const season = family([0.01, 0.05, 0.15, 0.4], [0.0], [0.005, 0.03, 0.1, 0.3])
-pub const trend_season = family([0.02, 0.05, 0.15, 0.4], [0.02, 0.1], [0.01, 0.1])
+pub const trend_family = family_of([0.02, 0.05, 0.15, 0.4], [0.01, 0.03, 0.1, 0.2], [0.0])
+pub const season_family = family_of([0.01, 0.05, 0.15, 0.4], [0.0], [0.005, 0.03, 0.1, 0.3])
+pub const trend_season_family = family_of([0.02, 0.05, 0.15, 0.4], [0.02, 0.1], [0.01, 0.1])
 
 // Has a lane for each combination. A trend's weight is given as a share of the level's.
-fn family(levels: [F64], trend_shares: [F64], seasons: [F64]) -> Family {
-  require levels.size <= lanes, trend_shares.size <= lanes, seasons.size <= lanes
-  require levels.size * trend_shares.size * seasons.size == lanes
+fn family_of(for_level: [F64], trend_shares: [F64], for_amounts: [F64]) -> Family {
+  require for_level.size <= lanes, trend_shares.size <= lanes, for_amounts.size <= lanes
+  require for_level.size * trend_shares.size * for_amounts.size == lanes
 
   var made = Family {
-    is_seasonal: seasons.any(weight => weight > 0.0),
-    level: [0.0; lanes],
-    trend: [0.0; lanes],
-    season: [0.0; lanes],
+    is_seasonal: for_amounts.any(weight => weight > 0.0),
+    level_weights: [0.0; lanes],
+    trend_weights: [0.0; lanes],
+    amount_weights: [0.0; lanes],
   }
 
   for k in 0..lanes {
-    made.level[k] = levels[k / seasons.size / trend_shares.size]
-    made.trend[k] = made.level[k] * trend_shares[k / seasons.size % trend_shares.size]
-    made.season[k] = seasons[k % seasons.size]
+    trend_share = trend_shares[k / for_amounts.size % trend_shares.size]
+    made.level_weights[k] = for_level[k / for_amounts.size / trend_shares.size]
+    made.trend_weights[k] = made.level_weights[k] * trend_share
+    made.amount_weights[k] = for_amounts[k % for_amounts.size]
   }
 
   made
@@ -54,22 +61,30 @@ const damping = 0.98
 const opening_days = 28
 
 // Where each lane stands after the history. `offsets` has what each day of the season adds, and
-// `lag` is the mean miss over about the last season of known days.
-type Fit { level: Lanes, trend: Lanes, offsets: List<Lanes>, lag: Lanes, squared_error: Lanes }
+// `mean_miss` is taken over about the last season of known days.
+type Fit {
+  level: Lanes,
+  trend: Lanes,
+  offsets: List<Lanes>,
+  mean_miss: Lanes,
+  squared_error: Lanes,
+}
 
-pub fn predict(weights: Family, history: [F64?], season_days: Size, horizon: Size) -> List<F64> {
-  require season_days >= 1
+pub fn predict(family: Family, history: [F64?], season: Size, horizon: Size) -> List<F64> {
+  require season >= 1
 
   claim result.size == horizon
-  claim is_forecast(weights, history, season_days, result)
+  claim is_forecast(family, history, season, result)
 
-  offsets = if weights.is_seasonal { opening_offsets(history, season_days) } else { [0.0] }
-  fit = smooth(weights, history, opening_level(history, offsets), offsets)
+  // A model without a season is given a season of one day that adds nothing. The same fit then
+  // serves all four models.
+  offsets = if family.is_seasonal { opening_offsets(history, season) } else { [0.0] }
+  fit = smooth(family, history, opening_level(history, offsets), offsets)
   best = fit.squared_error.find_min_by(error => error) else panic("there are 16 lanes")
-  spec lane = fitted(weights, best, history, season_days)
-  prove every k in 0..lanes { has_lane(fit, k, fitted(weights, k, history, season_days)) }
+  spec lane = fitted(family, best, history, season)
+  prove every k in 0..lanes { has_lane(fit, k, fitted(family, k, history, season)) }
   prove every other in fit.squared_error { other.is_nan() or fit.squared_error[best] <= other }
-  prove is_best_lane(weights, best, history, season_days)
+  prove is_best_lane(family, best, history, season)
 
   var days = List<F64>(), base = fit.level[best], slope = fit.trend[best]
   for ahead in 0..horizon {
@@ -108,25 +123,26 @@ fn opening_level(history: [F64?], offsets: [F64]) -> F64 {
 // An unknown day fades the trend and takes its place in the season, but doesn't move the level,
 // since nobody saw whether the trend went on.
 //
-// An offset learns only from how its day's miss differs from the lag. Otherwise the offsets would
-// take up part of each change in the level, and leave behind a day that was out of stock meanwhile.
-simd fn smooth(weights: Family, history: [F64?], first_level: F64, first_offsets: [F64]) -> Fit {
+// An offset learns only from how its day's miss differs from the mean miss. Otherwise the offsets
+// would take up part of each change in the level, and leave behind a day that was out of stock
+// meanwhile.
+simd fn smooth(family: Family, history: [F64?], first_level: F64, first_offsets: [F64]) -> Fit {
   require first_offsets.size >= 1
 
   claim result.offsets.size == first_offsets.size
   claim every k in 0..lanes {
-    has_lane(result, k, lane_after(weights, k, history, first_level, first_offsets))
+    has_lane(result, k, lane_after(family, k, history, first_level, first_offsets))
   }
 
   var levels = [first_level; lanes], trends = [0.0; lanes], squared_error = [0.0; lanes]
   var offsets = first_offsets.map(offset => [offset; lanes]), phase = 0
-  var lags = [0.0; lanes]
-  lag_weight = 1.0 / F64(first_offsets.size)
+  var mean_misses = [0.0; lanes]
+  mean_miss_weight = 1.0 / F64(first_offsets.size)
   for at, day in history {
     invariant offsets.size == first_offsets.size and phase == at % offsets.size
     invariant every k in 0..lanes {
-      fit = Fit { level: levels, trend: trends, offsets, lag: lags, squared_error }
-      has_lane(fit, k, lane_after(weights, k, history[..at], first_level, first_offsets))
+      fit = Fit { level: levels, trend: trends, offsets, mean_miss: mean_misses, squared_error }
+      has_lane(fit, k, lane_after(family, k, history[..at], first_level, first_offsets))
     }
 
     for k in 0..lanes { trends[k] *= damping }
@@ -137,14 +153,14 @@ simd fn smooth(weights: Family, history: [F64?], first_level: F64, first_offsets
         levels[k] += trends[k]
         misses[k] = units - today[k] - levels[k]
         squared_error[k] += misses[k] * misses[k]
-        levels[k] += weights.level[k] * misses[k]
-        trends[k] += weights.trend[k] * misses[k]
+        levels[k] += family.level_weights[k] * misses[k]
+        trends[k] += family.trend_weights[k] * misses[k]
       }
 
-      if weights.is_seasonal {
+      if family.is_seasonal {
         for k in 0..lanes {
-          today[k] += weights.season[k] * (misses[k] - lags[k])
-          lags[k] += lag_weight * (misses[k] - lags[k])
+          today[k] += family.amount_weights[k] * (misses[k] - mean_misses[k])
+          mean_misses[k] += mean_miss_weight * (misses[k] - mean_misses[k])
         }
 
         offsets[phase] = today
@@ -154,5 +170,5 @@ simd fn smooth(weights: Family, history: [F64?], first_level: F64, first_offsets
     phase = if phase + 1 == offsets.size { 0 } else { phase + 1 }
   }
 
-  Fit { level: levels, trend: trends, offsets, lag: lags, squared_error }
+  Fit { level: levels, trend: trends, offsets, mean_miss: mean_misses, squared_error }
 }

@@ -4,21 +4,21 @@
 part of smoothing
 
 // Says that `days` carry on from the lane that best predicted the known days.
-pub spec fn is_forecast(weights: Family, history: [F64?], season_days: Int, days: [F64]) -> Bool {
-  require 1 <= season_days <= 1 << 56, history.size <= 1 << 56
+pub spec fn is_forecast(family: Family, history: [F64?], season: Int, days: [F64]) -> Bool {
+  require 1 <= season <= 1 << 56, history.size <= 1 << 56
 
   any best in 0..lanes {
-    is_best_lane(weights, best, history, season_days)
-      and carries_on(fitted(weights, best, history, season_days), history.size, days)
+    is_best_lane(family, best, history, season)
+      and carries_on(fitted(family, best, history, season), history.size, days)
   }
 }
 
-spec fn is_best_lane(weights: Family, best: Int, history: [F64?], season_days: Int) -> Bool {
-  require 0 <= best < lanes, 1 <= season_days <= 1 << 56, history.size <= 1 << 56
+spec fn is_best_lane(family: Family, best: Int, history: [F64?], season: Int) -> Bool {
+  require 0 <= best < lanes, 1 <= season <= 1 << 56, history.size <= 1 << 56
 
   every k in 0..lanes {
-    other = fitted(weights, k, history, season_days).squared_error
-    other.is_nan() or fitted(weights, best, history, season_days).squared_error <= other
+    other = fitted(family, k, history, season).squared_error
+    other.is_nan() or fitted(family, best, history, season).squared_error <= other
   }
 }
 
@@ -31,20 +31,21 @@ spec fn carries_on(lane: Lane, first_day: Int, days: [F64]) -> Bool {
   }
 }
 
-spec data Lane { level: F64, trend: F64, offsets: List<F64>, lag: F64, squared_error: F64 }
+spec data Lane { level: F64, trend: F64, offsets: List<F64>, mean_miss: F64, squared_error: F64 }
 
-spec fn fitted(weights: Family, k: Int, history: [F64?], season_days: Int) -> Lane {
-  require 0 <= k < lanes, 1 <= season_days <= 1 << 56, history.size <= 1 << 56
+spec fn fitted(family: Family, k: Int, history: [F64?], season: Int) -> Lane {
+  require 0 <= k < lanes, 1 <= season <= 1 << 56, history.size <= 1 << 56
 
   claim result.offsets.size >= 1
 
-  offsets = if weights.is_seasonal { offsets_of(history, season_days) } else { [0.0] }
-  lane_after(weights, k, history, level_of(history, offsets), offsets)
+  // Without a season, every day has the same seasonal amount, which is zero.
+  offsets = if family.is_seasonal { offsets_of(history, season) } else { [0.0] }
+  lane_after(family, k, history, level_of(history, offsets), offsets)
 }
 
 // Where one lane stands after the history. An unknown day only fades its trend.
 spec fn lane_after(
-  weights: Family,
+  family: Family,
   k: Int,
   history: [F64?],
   first_level: F64,
@@ -58,12 +59,12 @@ spec fn lane_after(
     level: first_level,
     trend: 0.0,
     offsets: first_offsets,
-    lag: 0.0,
+    mean_miss: 0.0,
     squared_error: 0.0,
   }
 
   day = history.size - 1
-  before = lane_after(weights, k, history[..day], first_level, first_offsets)
+  before = lane_after(family, k, history[..day], first_level, first_offsets)
   units = last else return Lane { ..before, trend: before.trend * damping }
 
   lane = a_day_later(before)
@@ -71,17 +72,17 @@ spec fn lane_after(
   miss = units - lane.offsets[phase] - lane.level
   after = Lane {
     ..lane,
-    level: lane.level + weights.level[k] * miss,
-    trend: lane.trend + weights.trend[k] * miss,
+    level: lane.level + family.level_weights[k] * miss,
+    trend: lane.trend + family.trend_weights[k] * miss,
     squared_error: lane.squared_error + miss * miss,
   }
 
-  if not weights.is_seasonal { return after }
-  offset = lane.offsets[phase] + weights.season[k] * (miss - lane.lag)
+  if not family.is_seasonal { return after }
+  offset = lane.offsets[phase] + family.amount_weights[k] * (miss - lane.mean_miss)
   Lane {
     ..after,
     offsets: lane.offsets.with_item_at(phase, offset),
-    lag: lane.lag + 1.0 / F64(first_offsets.size) * (miss - lane.lag),
+    mean_miss: lane.mean_miss + 1.0 / F64(first_offsets.size) * (miss - lane.mean_miss),
   }
 }
 
@@ -114,7 +115,7 @@ spec fn has_lane(fit: Fit, k: Int, lane: Lane) -> Bool {
 
   identical(lane.level, fit.level[k])
     and identical(lane.trend, fit.trend[k])
-    and identical(lane.lag, fit.lag[k])
+    and identical(lane.mean_miss, fit.mean_miss[k])
     and identical(lane.squared_error, fit.squared_error[k])
     and lane.offsets.size == fit.offsets.size
     and every phase in 0..fit.offsets.size { identical(lane.offsets[phase], fit.offsets[phase][k]) }
@@ -128,7 +129,7 @@ spec fn is_out_from(history: [F64?], first: Int) -> Bool {
 // However long a stock-out is, every lane leaves it with the level, the seasonal amounts and the
 // error that it went in with. A fit goes day by day, so this covers one in the middle too.
 pub proof fn a_stock_out_moves_no_level(
-  weights: Family,
+  family: Family,
   history: [F64?],
   first: Size,
   first_level: F64,
@@ -137,8 +138,8 @@ pub proof fn a_stock_out_moves_no_level(
   require first_offsets.size >= 1, is_out_from(history, first)
 
   claim every k in 0..lanes {
-    before = smooth(weights, history[..first], first_level, first_offsets)
-    after = smooth(weights, history, first_level, first_offsets)
+    before = smooth(family, history[..first], first_level, first_offsets)
+    after = smooth(family, history, first_level, first_offsets)
     identical(after.level[k], before.level[k])
       and identical(after.squared_error[k], before.squared_error[k])
       and every phase in 0..first_offsets.size {
@@ -147,8 +148,8 @@ pub proof fn a_stock_out_moves_no_level(
   }
 
   prove every k in 0..lanes {
-    before = lane_after(weights, k, history[..first], first_level, first_offsets)
-    after = lane_after(weights, k, history, first_level, first_offsets)
+    before = lane_after(family, k, history[..first], first_level, first_offsets)
+    after = lane_after(family, k, history, first_level, first_offsets)
     identical(after, Lane { ..before, trend: after.trend })
   }
 }
