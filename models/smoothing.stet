@@ -5,7 +5,7 @@
 part smoothing_spec
 
 import ../demand { mean_of, total_of }
-import ./offsets { offsets_of, opening_offsets }
+import ./amounts { amounts_of, opening_amounts }
 
 const lanes = 16
 
@@ -60,12 +60,12 @@ const damping = 0.98
 // The level starts at the mean of this many known days.
 const opening_days = 28
 
-// Where each lane stands after the history. `offsets` has what each day of the season adds, and
+// Where each lane stands after the history. `amounts` has what each day of the season adds, and
 // `mean_miss` is taken over about the last season of known days.
 type Fit {
   level: Lanes,
   trend: Lanes,
-  offsets: List<Lanes>,
+  amounts: List<Lanes>,
   mean_miss: Lanes,
   squared_error: Lanes,
 }
@@ -78,8 +78,8 @@ pub fn predict(family: Family, history: [F64?], season: Size, horizon: Size) -> 
 
   // A model without a season is given a season of one day that adds nothing. The same fit then
   // serves all four models.
-  offsets = if family.is_seasonal { opening_offsets(history, season) } else { [0.0] }
-  fit = smooth(family, history, opening_level(history, offsets), offsets)
+  amounts = if family.is_seasonal { opening_amounts(history, season) } else { [0.0] }
+  fit = smooth(family, history, opening_level(history, amounts), amounts)
   best = fit.squared_error.find_min_by(error => error) else panic("there are 16 lanes")
   spec lane = fitted(family, best, history, season)
   prove every k in 0..lanes { has_lane(fit, k, fitted(family, k, history, season)) }
@@ -94,25 +94,25 @@ pub fn predict(family: Family, history: [F64?], season: Size, horizon: Size) -> 
 
     slope *= damping
     base += slope
-    days.push(base + fit.offsets[(history.size + ahead) % offsets.size][best])
+    days.push(base + fit.amounts[(history.size + ahead) % amounts.size][best])
   }
 
   days
 }
 
-fn opening_level(history: [F64?], offsets: [F64]) -> F64 {
-  require offsets.size >= 1
+fn opening_level(history: [F64?], amounts: [F64]) -> F64 {
+  require amounts.size >= 1
 
-  claim identical(result, level_of(history, offsets))
+  claim identical(result, level_of(history, amounts))
 
   var total = 0.0, count = 0
   for day, actual in history {
-    invariant count < opening_days and count == adjusted(history[..day], offsets).size
-    invariant identical(total, total_of(adjusted(history[..day], offsets)))
+    invariant count < opening_days and count == adjusted(history[..day], amounts).size
+    invariant identical(total, total_of(adjusted(history[..day], amounts)))
 
-    proof later_days_come_after(history, offsets, day + 1)
+    proof later_days_come_after(history, amounts, day + 1)
     units = actual else continue
-    total += units - offsets[day % offsets.size]
+    total += units - amounts[day % amounts.size]
     count += 1
     if count == opening_days { break }
   }
@@ -120,35 +120,35 @@ fn opening_level(history: [F64?], offsets: [F64]) -> F64 {
   total / F64(count)
 }
 
-// An unknown day fades the trend and takes its place in the season, but doesn't move the level,
+// An unknown day fades the trend and counts as a day of the season, but doesn't move the level,
 // since nobody saw whether the trend went on.
 //
-// An offset learns only from how its day's miss differs from the mean miss. Otherwise the offsets
-// would take up part of each change in the level, and leave behind a day that was out of stock
-// meanwhile.
-simd fn smooth(family: Family, history: [F64?], first_level: F64, first_offsets: [F64]) -> Fit {
-  require first_offsets.size >= 1
+// A seasonal amount learns only from how its day's miss differs from the mean miss. Otherwise the
+// amounts would take up part of each change in the level, and leave behind a day that was out of
+// stock meanwhile.
+simd fn smooth(family: Family, history: [F64?], first_level: F64, first_amounts: [F64]) -> Fit {
+  require first_amounts.size >= 1
 
-  claim result.offsets.size == first_offsets.size
+  claim result.amounts.size == first_amounts.size
   claim every k in 0..lanes {
-    has_lane(result, k, lane_after(family, k, history, first_level, first_offsets))
+    has_lane(result, k, lane_after(family, k, history, first_level, first_amounts))
   }
 
   var levels = [first_level; lanes], trends = [0.0; lanes], squared_error = [0.0; lanes]
-  var offsets = first_offsets.map(offset => [offset; lanes]), phase = 0
+  var amounts = first_amounts.map(amount => [amount; lanes]), phase = 0
   var mean_misses = [0.0; lanes]
-  mean_miss_weight = 1.0 / F64(first_offsets.size)
+  mean_miss_weight = 1.0 / F64(first_amounts.size)
   for at, day in history {
-    invariant offsets.size == first_offsets.size and phase == at % offsets.size
+    invariant amounts.size == first_amounts.size and phase == at % amounts.size
     invariant every k in 0..lanes {
-      fit = Fit { level: levels, trend: trends, offsets, mean_miss: mean_misses, squared_error }
-      has_lane(fit, k, lane_after(family, k, history[..at], first_level, first_offsets))
+      fit = Fit { level: levels, trend: trends, amounts, mean_miss: mean_misses, squared_error }
+      has_lane(fit, k, lane_after(family, k, history[..at], first_level, first_amounts))
     }
 
     for k in 0..lanes { trends[k] *= damping }
 
     if day is some(units) {
-      var today = offsets[phase], misses = [0.0; lanes]
+      var today = amounts[phase], misses = [0.0; lanes]
       for k in 0..lanes {
         levels[k] += trends[k]
         misses[k] = units - today[k] - levels[k]
@@ -163,12 +163,12 @@ simd fn smooth(family: Family, history: [F64?], first_level: F64, first_offsets:
           mean_misses[k] += mean_miss_weight * (misses[k] - mean_misses[k])
         }
 
-        offsets[phase] = today
+        amounts[phase] = today
       }
     }
 
-    phase = if phase + 1 == offsets.size { 0 } else { phase + 1 }
+    phase = if phase + 1 == amounts.size { 0 } else { phase + 1 }
   }
 
-  Fit { level: levels, trend: trends, offsets, mean_miss: mean_misses, squared_error }
+  Fit { level: levels, trend: trends, amounts, mean_miss: mean_misses, squared_error }
 }

@@ -69,7 +69,7 @@ test "the trend carries growth on, and fades" {
   expect 130.0 < predicted[1999] < 149.0
 }
 
-test "the season keeps its place when the history isn't whole seasons" {
+test "the season keeps its phase when the history isn't whole seasons" {
   var history = days(31, day => [10.0, 20.0, 60.0][day % 3])
   history[29] = none
   expect are_near(
@@ -96,7 +96,7 @@ fn plain_fit(
     if actual is some(units) { known.push((day, units)) }
   }
 
-  var s = if is_seasonal { plain_offsets(known, season) } else { List.filled(season, 0.0) }
+  var s = if is_seasonal { plain_amounts(known, season) } else { List.filled(season, 0.0) }
   var l = plain_mean(known.first_items(28).map(((day, units)) => units - s[day % season]))
   var b = 0.0, mean_miss = 0.0, error = 0.0, forecast = List<F64>()
   for day in 0..history.size + horizon {
@@ -124,7 +124,7 @@ fn plain_fit(
 }
 
 // Works from the README's words, on each in-stock day and its figure.
-fn plain_offsets(known: [(Int, F64)], season: Size) -> List<F64> {
+fn plain_amounts(known: [(Int, F64)], season: Size) -> List<F64> {
   // A day's age leaves out the whole seasons of each stock-out since.
   var ages = List.filled(known.size, 0)
   for at in reverse 1..known.size {

@@ -23,24 +23,24 @@ spec fn is_best_lane(family: Family, best: Int, history: [F64?], season: Int) ->
 }
 
 spec fn carries_on(lane: Lane, first_day: Int, days: [F64]) -> Bool {
-  require first_day >= 0, lane.offsets.size >= 1
+  require first_day >= 0, lane.amounts.size >= 1
 
   every ahead, units in days {
-    offset = lane.offsets[(first_day + ahead) % lane.offsets.size]
-    identical(units, days_later(lane, ahead + 1).level + offset)
+    amount = lane.amounts[(first_day + ahead) % lane.amounts.size]
+    identical(units, days_later(lane, ahead + 1).level + amount)
   }
 }
 
-spec data Lane { level: F64, trend: F64, offsets: List<F64>, mean_miss: F64, squared_error: F64 }
+spec data Lane { level: F64, trend: F64, amounts: List<F64>, mean_miss: F64, squared_error: F64 }
 
 spec fn fitted(family: Family, k: Int, history: [F64?], season: Int) -> Lane {
   require 0 <= k < lanes, 1 <= season <= 1 << 56, history.size <= 1 << 56
 
-  claim result.offsets.size >= 1
+  claim result.amounts.size >= 1
 
   // Without a season, every day has the same seasonal amount, which is zero.
-  offsets = if family.is_seasonal { offsets_of(history, season) } else { [0.0] }
-  lane_after(family, k, history, level_of(history, offsets), offsets)
+  amounts = if family.is_seasonal { amounts_of(history, season) } else { [0.0] }
+  lane_after(family, k, history, level_of(history, amounts), amounts)
 }
 
 // Where one lane stands after the history. An unknown day only fades its trend.
@@ -49,27 +49,27 @@ spec fn lane_after(
   k: Int,
   history: [F64?],
   first_level: F64,
-  first_offsets: [F64],
+  first_amounts: [F64],
 ) -> Lane {
-  require 0 <= k < lanes, 1 <= first_offsets.size <= 1 << 56
+  require 0 <= k < lanes, 1 <= first_amounts.size <= 1 << 56
 
-  claim result.offsets.size == first_offsets.size
+  claim result.amounts.size == first_amounts.size
 
   last = history.last() else return Lane {
     level: first_level,
     trend: 0.0,
-    offsets: first_offsets,
+    amounts: first_amounts,
     mean_miss: 0.0,
     squared_error: 0.0,
   }
 
   day = history.size - 1
-  before = lane_after(family, k, history[..day], first_level, first_offsets)
+  before = lane_after(family, k, history[..day], first_level, first_amounts)
   units = last else return Lane { ..before, trend: before.trend * damping }
 
   lane = a_day_later(before)
-  phase = day % first_offsets.size
-  miss = units - lane.offsets[phase] - lane.level
+  phase = day % first_amounts.size
+  miss = units - lane.amounts[phase] - lane.level
   after = Lane {
     ..lane,
     level: lane.level + family.level_weights[k] * miss,
@@ -78,11 +78,11 @@ spec fn lane_after(
   }
 
   if not family.is_seasonal { return after }
-  offset = lane.offsets[phase] + family.amount_weights[k] * (miss - lane.mean_miss)
+  amount = lane.amounts[phase] + family.amount_weights[k] * (miss - lane.mean_miss)
   Lane {
     ..after,
-    offsets: lane.offsets.with_item_at(phase, offset),
-    mean_miss: lane.mean_miss + 1.0 / F64(first_offsets.size) * (miss - lane.mean_miss),
+    amounts: lane.amounts.with_item_at(phase, amount),
+    mean_miss: lane.mean_miss + 1.0 / F64(first_amounts.size) * (miss - lane.mean_miss),
   }
 }
 
@@ -94,20 +94,20 @@ spec fn days_later(lane: Lane, days: Int) -> Lane {
   if days <= 0 { lane } else { a_day_later(days_later(lane, days - 1)) }
 }
 
-spec fn level_of(history: [F64?], offsets: [F64]) -> F64 {
-  require offsets.size >= 1
+spec fn level_of(history: [F64?], amounts: [F64]) -> F64 {
+  require amounts.size >= 1
 
-  mean_of(adjusted(history, offsets).first_items(opening_days))
+  mean_of(adjusted(history, amounts).first_items(opening_days))
 }
 
 // The known days' figures, each without what its day of the season adds.
-spec fn adjusted(history: [F64?], offsets: [F64]) -> [F64] {
-  require offsets.size >= 1
+spec fn adjusted(history: [F64?], amounts: [F64]) -> [F64] {
+  require amounts.size >= 1
 
   last = history.last() else return []
   day = history.size - 1
-  before = adjusted(history[..day], offsets)
-  if last is some(units) { before + [units - offsets[day % offsets.size]] } else { before }
+  before = adjusted(history[..day], amounts)
+  if last is some(units) { before + [units - amounts[day % amounts.size]] } else { before }
 }
 
 spec fn has_lane(fit: Fit, k: Int, lane: Lane) -> Bool {
@@ -117,8 +117,8 @@ spec fn has_lane(fit: Fit, k: Int, lane: Lane) -> Bool {
     and identical(lane.trend, fit.trend[k])
     and identical(lane.mean_miss, fit.mean_miss[k])
     and identical(lane.squared_error, fit.squared_error[k])
-    and lane.offsets.size == fit.offsets.size
-    and every phase in 0..fit.offsets.size { identical(lane.offsets[phase], fit.offsets[phase][k]) }
+    and lane.amounts.size == fit.amounts.size
+    and every phase in 0..fit.amounts.size { identical(lane.amounts[phase], fit.amounts[phase][k]) }
 }
 
 // Says that the history ends in a stock-out that begins on day `first`.
@@ -133,34 +133,34 @@ pub proof fn a_stock_out_moves_no_level(
   history: [F64?],
   first: Size,
   first_level: F64,
-  first_offsets: [F64],
+  first_amounts: [F64],
 ) {
-  require first_offsets.size >= 1, is_out_from(history, first)
+  require first_amounts.size >= 1, is_out_from(history, first)
 
   claim every k in 0..lanes {
-    before = smooth(family, history[..first], first_level, first_offsets)
-    after = smooth(family, history, first_level, first_offsets)
+    before = smooth(family, history[..first], first_level, first_amounts)
+    after = smooth(family, history, first_level, first_amounts)
     identical(after.level[k], before.level[k])
       and identical(after.squared_error[k], before.squared_error[k])
-      and every phase in 0..first_offsets.size {
-        identical(after.offsets[phase][k], before.offsets[phase][k])
+      and every phase in 0..first_amounts.size {
+        identical(after.amounts[phase][k], before.amounts[phase][k])
       }
   }
 
   prove every k in 0..lanes {
-    before = lane_after(family, k, history[..first], first_level, first_offsets)
-    after = lane_after(family, k, history, first_level, first_offsets)
+    before = lane_after(family, k, history[..first], first_level, first_amounts)
+    after = lane_after(family, k, history, first_level, first_amounts)
     identical(after, Lane { ..before, trend: after.trend })
   }
 }
 
-proof fn later_days_come_after(history: [F64?], offsets: [F64], days: Int) {
-  require offsets.size >= 1, 0 <= days <= history.size
+proof fn later_days_come_after(history: [F64?], amounts: [F64], days: Int) {
+  require amounts.size >= 1, 0 <= days <= history.size
 
-  spec earlier = adjusted(history[..days], offsets)
-  claim identical(adjusted(history, offsets).first_items(earlier.size), earlier)
+  spec earlier = adjusted(history[..days], amounts)
+  claim identical(adjusted(history, amounts).first_items(earlier.size), earlier)
 
   if days < history.size {
-    later_days_come_after(history[..history.size - 1], offsets, days)
+    later_days_come_after(history[..history.size - 1], amounts, days)
   }
 }
