@@ -9,6 +9,8 @@ import ./lifts { Kinds }
 import ./models { Model }
 import ./row { Days, LastNight, Percent, Plan }
 
+part forecast_spec
+
 // Each is a number of days.
 pub data Settings {
   // The width of the sales matrix and the mask.
@@ -50,118 +52,51 @@ export fn run(
   edit lift_factors: [F64],
   edit lift_days: [Int],
 ) fails Refusal {
-  spec has_good_settings = 0 <= settings.days <= 1 << 56
-    and 1 <= settings.season <= 1 << 56
-    and 1 <= settings.withheld <= 1 << 56
-    and 1 <= settings.horizon <= 1 << 56
-    and 0 <= event_kinds <= 255
-    and 0 <= allowance_percent <= 100
-  spec marks_width = if event_kinds == 0 { 0 } else { settings.days + settings.horizon }
-  spec has_good_sizes = sales.size == statuses.size * settings.days
-    and out_of_stock.size == sales.size
-    and forecasts.size == statuses.size * settings.horizon
-    and typical_errors.size == statuses.size
-    and chosen.size == statuses.size
-    and marks.size == statuses.size * marks_width
-    and last_models.size == statuses.size
-    and lift_factors.size == statuses.size * event_kinds
-    and lift_days.size == statuses.size * event_kinds
+  spec inputs = Inputs {
+    settings,
+    sales,
+    out_of_stock,
+    kinds: event_kinds,
+    marks,
+    last_models,
+    allowance: allowance_percent,
+  }
+
+  spec before = old Outputs { forecasts, typical_errors, chosen, statuses, lift_factors, lift_days }
 
   // No row can fail the night, whatever its figures and marks.
   claim never panics
   claim terminates
-  claim succeeds == (has_good_settings and has_good_sizes)
+
+  // A call is refused just when its settings or sizes are wrong, and then it writes nothing.
+  claim succeeds == (inputs.has_good_settings() and inputs.has_good_sizes(before))
   claim if fails {
-    identical(forecasts, old forecasts)
-      and identical(typical_errors, old typical_errors)
-      and chosen == old chosen
-      and statuses == old statuses
-      and identical(lift_factors, old lift_factors)
-      and lift_days == old lift_days
+    identical(
+      Outputs { forecasts, typical_errors, chosen, statuses, lift_factors, lift_days },
+      before,
+    )
   }
 
-  // What the planner relies on, in terms of its own slices.
+  // A row is flagged just when it should be.
   claim if succeeds {
-    every at in 0..statuses.size {
-      has_unknown_kind = any mark in row_of(marks, at, marks_width) { mark > event_kinds }
-      (statuses[at] is :bad_events) == has_unknown_kind
+    every at, status in statuses { status == inputs.status_for(at) }
+  }
+
+  // What's written is finite and not negative, and no lift is over 100.
+  claim if succeeds {
+    after = Outputs { forecasts, typical_errors, chosen, statuses, lift_factors, lift_days }
+    every at, status in statuses {
+      status is not :written or after.answer_at(at, inputs).is_in_range()
     }
   }
 
+  // Each row gets the answer for its own inputs, and a flagged row keeps the one that it had.
   claim if succeeds {
-    every at in 0..statuses.size {
-      is_out = row_of(out_of_stock, at, settings.days)
-      ordinary = ordinary_days(is_out, row_of(marks, at, marks_width))
-      is_short = ordinary < settings.withheld + 2 * settings.season
-      statuses[at] is :bad_events or (statuses[at] is :too_little_history) == is_short
-    }
-  }
-
-  claim if succeeds {
-    every at in 0..statuses.size {
-      figures = row_of(sales, at, settings.days)
-      is_out = row_of(out_of_stock, at, settings.days)
-      is_usable = every day in 0..settings.days { is_out[day] or figures[day].abs() <= 1e100 }
-      statuses[at] is :bad_events | :too_little_history or (statuses[at] is :written) == is_usable
-    }
-  }
-
-  claim if succeeds {
-    every at in 0..statuses.size {
-      if statuses[at] is :written {
-        every units in row_of(forecasts, at, settings.horizon) {
-          units >= 0.0 and units.is_finite()
-        }
-      }
-    }
-  }
-
-  claim if succeeds {
-    every at in 0..statuses.size {
-      if statuses[at] is :written { typical_errors[at] >= 0.0 and typical_errors[at].is_finite() }
-    }
-  }
-
-  claim if succeeds {
-    every at in 0..statuses.size {
-      if statuses[at] is :written {
-        every factor in row_of(lift_factors, at, event_kinds) { 0.0 <= factor <= 100.0 }
-      }
-    }
-  }
-
-  // Each row is forecast from its own sales, marks and last model by the caller's settings. Its
-  // outcome goes into that row's places, and a flagged row's are left alone.
-  claim if succeeds {
-    plan = Plan { season: settings.season, withheld: settings.withheld, horizon: settings.horizon }
-    every at in 0..statuses.size {
-      figures = row_of(sales, at, settings.days)
-      is_out = row_of(out_of_stock, at, settings.days)
-      own_marks = row_of(marks, at, marks_width)
-      last_night = LastNight {
-        model: model_numbered(last_models[at]),
-        allowance: allowance_percent,
-      }
-
-      history = demand.from_sales(figures, is_out)
-      outcome = events.forecast(history, own_marks, event_kinds, plan, last_night)
-      units = row_of(forecasts, at, plan.horizon)
-      factors = row_of(lift_factors, at, event_kinds)
-      counts = row_of(lift_days, at, event_kinds)
-      (statuses[at] is :written) == (outcome is :made(_, _))
-        and if outcome is :made(made, learned) {
-          identical(units, made.units)
-            and identical(typical_errors[at], made.typical_error)
-            and chosen[at] == made.model
-            and identical(factors, learned.map(lift => lift.factor))
-            and counts == learned.map(lift => lift.days)
-        } else {
-          identical(units, row_of(old forecasts, at, plan.horizon))
-            and identical(typical_errors[at], (old typical_errors)[at])
-            and chosen[at] == (old chosen)[at]
-            and identical(factors, row_of(old lift_factors, at, event_kinds))
-            and counts == row_of(old lift_days, at, event_kinds)
-        }
+    after = Outputs { forecasts, typical_errors, chosen, statuses, lift_factors, lift_days }
+    every at, status in statuses {
+      own = answer_of(inputs.outcome_for(at))
+      (status is :written) == (own is not none)
+        and identical(after.answer_at(at, inputs), own else before.answer_at(at, inputs))
     }
   }
 
@@ -179,19 +114,24 @@ export fn run(
   if not is_matrix(lift_days.size, rows, kinds) { fail :wrong_size }
 
   // Every row is worked out before any is written, so a call that's stopped writes nothing.
-  outcomes = parallel.filled_by(rows, at => {
-    last_night = LastNight { model: model_numbered(last_models[at]), allowance }
-    forecast_row(sales, out_of_stock, marks, at, days, kinds, plan, last_night)
-  })
+  night = Night { sales, out_of_stock, marks, last_models, days, kinds, plan, allowance }
+  outcomes = parallel.filled_by(rows, at => night.forecast_row(at))
+  prove every at, outcome in outcomes { identical(outcome, inputs.outcome_for(at)) }
 
   for at, outcome in outcomes {
+    invariant every row in 0..rows {
+      now = Outputs { forecasts, typical_errors, chosen, statuses, lift_factors, lift_days }
+      written = if row < at { answer_of(outcomes[row]) } else { none }
+      identical(now.answer_at(row, inputs), written else before.answer_at(row, inputs))
+    }
+
     statuses[at] = status_of(outcome)
     if outcome is :made(made, learned) {
-      forecasts[at * plan.horizon..(at + 1) * plan.horizon].copy_from(made.units)
+      write_row(edit forecasts, at, plan.horizon, made.units)
       typical_errors[at] = made.typical_error
       chosen[at] = made.model
-      lift_factors[at * kinds..(at + 1) * kinds].copy_from(learned.map(lift => lift.factor))
-      lift_days[at * kinds..(at + 1) * kinds].copy_from(learned.map(lift => lift.days))
+      write_row(edit lift_factors, at, kinds, learned.map(lift => lift.factor))
+      write_row(edit lift_days, at, kinds, learned.map(lift => lift.days))
     }
   }
 }
@@ -214,68 +154,41 @@ fn plan_of(settings: Settings) -> Plan? {
 
 fn is_matrix(size: Size, rows: Size, width: Int) -> Bool { rows.checked_mul(width) == size }
 
-fn forecast_row(
+fn row_of<T>(matrix: [T], at: Size, width: Int) -> edit [T] { matrix[at * width..(at + 1) * width] }
+
+fn write_row<T: Plain>(edit matrix: [T], at: Size, width: Size, items: [T]) {
+  require items.size == width, (at + 1) * width <= matrix.size
+
+  claim identical(row_of_spec(matrix, at, width), items)
+  claim every other: Size {
+    if other != at and (other + 1) * width <= matrix.size {
+      identical(row_of_spec(matrix, other, width), row_of_spec(old matrix, other, width))
+    }
+  }
+
+  row_of(edit matrix, at, width).copy_from(items)
+}
+
+// A call's inputs, once its settings are known to be in range.
+data Night {
   sales: [F64],
   out_of_stock: [Bool],
   marks: [u8],
-  at: Size,
+  last_models: [u8],
   days: Size,
   kinds: Kinds,
   plan: Plan,
-  last_night: LastNight,
-) -> LiftedOutcome {
-  require out_of_stock.size == sales.size, (at + 1) * days <= sales.size
-  require (at + 1) * events.marks_in_a_row(kinds, days, plan) <= marks.size
-
-  (start, end) = (at * days, (at + 1) * days)
-  history = demand.from_sales(sales[start..end], out_of_stock[start..end])
-  width = events.marks_in_a_row(kinds, days, plan)
-  events.forecast(history, marks[at * width..(at + 1) * width], kinds, plan, last_night)
+  allowance: Percent,
 }
 
-// Two matrices get the same outcome for a row if they agree on its in-stock days, whatever they
-// hold for its other days and in other rows.
-pub proof fn only_in_stock_days_count(
-  a: [F64],
-  b: [F64],
-  out_of_stock: [Bool],
-  own_marks: [u8],
-  at: Size,
-  days: Size,
-  kinds: Kinds,
-  plan: Plan,
-  last_night: LastNight,
-) {
-  require a.size == out_of_stock.size, b.size == out_of_stock.size, (at + 1) * days <= a.size
-  require every day in at * days..(at + 1) * days { out_of_stock[day] or identical(a[day], b[day]) }
-  require own_marks.size == events.marks_in_a_row(kinds, days, plan)
+fn Night.forecast_row(self, at: Size) -> LiftedOutcome {
+  require @out_of_stock.size == @sales.size, (at + 1) * @days <= @sales.size, at < @last_models.size
+  require (at + 1) * events.marks_in_a_row(@kinds, @days, @plan) <= @marks.size
 
-  spec is_out = row_of(out_of_stock, at, days)
-
-  claim identical(
-    events.forecast(
-      demand.from_sales(row_of(a, at, days), is_out),
-      own_marks,
-      kinds,
-      plan,
-      last_night,
-    ),
-    events.forecast(
-      demand.from_sales(row_of(b, at, days), is_out),
-      own_marks,
-      kinds,
-      plan,
-      last_night,
-    ),
-  )
-}
-
-spec fn row_of<T: Exact>(matrix: [T], at: Int, width: Int) -> [T] {
-  matrix[at * width..(at + 1) * width]
-}
-
-spec fn ordinary_days(is_out: [Bool], marks: [u8]) -> Int {
-  range_list(0, is_out.size).count(day => not is_out[day] and events.mark_on(marks, day) == 0)
+  history = demand.from_sales(row_of(@sales, at, @days), row_of(@out_of_stock, at, @days))
+  marks = row_of(@marks, at, events.marks_in_a_row(@kinds, @days, @plan))
+  last_night = LastNight { model: model_numbered(@last_models[at]), allowance: @allowance }
+  events.forecast(history, marks, @kinds, @plan, last_night)
 }
 
 fn status_of(outcome: LiftedOutcome) -> Status {
