@@ -1,6 +1,6 @@
 const settings = Settings { days: 6, season: 2, withheld: 2, horizon: 3 }
 
-// No forecast or error is negative, so this marks an item that wasn't written.
+// No forecast or error is negative, so an item that still has this wasn't written.
 const blank = -1.0
 
 data Output {

@@ -9,8 +9,6 @@ import (
 	"unsafe"
 )
 
-var tenWeeks = Settings{Days: 70, Season: 7, Withheld: 28, Horizon: 3}
-
 // promotedFrom returns rows that sell 10 a day, and 30 in a promotion from the given day on. Their
 // forecast days are marked 0, 1 and 2.
 func promotedFrom(firstDays ...int) ([]float64, Events) {
@@ -28,20 +26,11 @@ func promotedFrom(firstDays ...int) ([]float64, Events) {
 	return sales, Events{Kinds: 2, Marks: marks}
 }
 
-// blankLifts is full of -1, which the library never writes.
-func blankLifts(rows, kinds int) Lifts {
-	lifts := NewLifts(rows, kinds)
-	for i := range lifts.Factors {
-		lifts.Factors[i], lifts.Days[i] = -1, -1
-	}
-	return lifts
-}
-
 func TestFlaggedRowsKeepTheirLifts(t *testing.T) {
 	sales, events := promotedFrom(42, 41, 42, 41)
 	sales[2*70+69] = math.NaN()
 	events.Marks[3*73+72] = 3
-	out, lifts := markedOutput(4, 3), blankLifts(4, 2)
+	out, lifts := blankOutput(4, 3), blankLifts(4, 2)
 	if err := RunWithEvents(tenWeeks, sales, make([]bool, len(sales)), events, out, lifts); err != nil {
 		t.Fatal(err)
 	}
@@ -72,12 +61,12 @@ func TestRefusedEventsWriteNothing(t *testing.T) {
 		{2, 73, 1, ErrWrongSize},
 		{0, 73, 0, ErrWrongSize},
 	} {
-		out, lifts := markedOutput(1, 3), blankLifts(1, call.room)
+		out, lifts := blankOutput(1, 3), blankLifts(1, call.room)
 		given := Events{Kinds: call.kinds, Marks: events.Marks[:call.marks]}
 		if err := RunWithEvents(tenWeeks, sales, make([]bool, 70), given, out, lifts); err != call.want {
 			t.Errorf("%+v: got %v", call, err)
 		}
-		if !reflect.DeepEqual(out, markedOutput(1, 3)) || !reflect.DeepEqual(lifts, blankLifts(1, call.room)) {
+		if !reflect.DeepEqual(out, blankOutput(1, 3)) || !reflect.DeepEqual(lifts, blankLifts(1, call.room)) {
 			t.Errorf("%+v: wrote %v and %v", call, out, lifts)
 		}
 	}
@@ -85,7 +74,7 @@ func TestRefusedEventsWriteNothing(t *testing.T) {
 
 func TestLiftsCannotOverlapAnotherSlice(t *testing.T) {
 	sales, events := promotedFrom(63, 63)
-	out, lifts := markedOutput(2, 3), blankLifts(2, 2)
+	out, lifts := blankOutput(2, 3), blankLifts(2, 2)
 	shared := []float64{-1, -1, -1, -1, -1}
 	out.TypicalErrors = shared[:2]
 	asDays := func(items []float64) []int64 { return unsafe.Slice(first[int64](items), 4) }
@@ -104,7 +93,7 @@ func TestLiftsCannotOverlapAnotherSlice(t *testing.T) {
 	}
 	wantSales, wantEvents := promotedFrom(63, 63)
 	if !slices.Equal(sales, wantSales) || !reflect.DeepEqual(events, wantEvents) ||
-		!reflect.DeepEqual(out, markedOutput(2, 3)) || !reflect.DeepEqual(lifts, blankLifts(2, 2)) {
+		!reflect.DeepEqual(out, blankOutput(2, 3)) || !reflect.DeepEqual(lifts, blankLifts(2, 2)) {
 		t.Error("a refused call wrote something")
 	}
 }

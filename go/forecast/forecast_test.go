@@ -10,20 +10,6 @@ import (
 
 var small = Settings{Days: 6, Season: 2, Withheld: 2, Horizon: 3}
 
-// markedOutput is full of -1, which the library never writes. Its models are Intermittent, since
-// a zero couldn't be told from a LastSeason that was written.
-func markedOutput(rows, horizon int) Output {
-	out := NewOutput(rows, horizon)
-	for i := range out.Forecasts {
-		out.Forecasts[i] = -1
-	}
-	for i := range out.TypicalErrors {
-		out.TypicalErrors[i] = -1
-		out.Models[i] = Intermittent
-	}
-	return out
-}
-
 func TestFlaggedRowsAreLeftUnwritten(t *testing.T) {
 	sales := []float64{
 		3, 3, 3, 3, 3, 3,
@@ -32,7 +18,7 @@ func TestFlaggedRowsAreLeftUnwritten(t *testing.T) {
 	}
 	outOfStock := make([]bool, len(sales))
 	outOfStock[0] = true
-	out := markedOutput(3, 3)
+	out := blankOutput(3, 3)
 	if err := Run(small, sales, outOfStock, out); err != nil {
 		t.Fatal(err)
 	}
@@ -54,14 +40,14 @@ func TestNoRows(t *testing.T) {
 }
 
 func TestRefusalsWriteNothing(t *testing.T) {
-	sales, outOfStock, out := make([]float64, 6), make([]bool, 6), markedOutput(1, 3)
+	sales, outOfStock, out := make([]float64, 6), make([]bool, 6), blankOutput(1, 3)
 	if err := Run(Settings{Days: 6}, sales, outOfStock, out); !errors.Is(err, ErrBadSettings) {
 		t.Errorf("without a season: got %v", err)
 	}
 	if err := Run(small, sales, outOfStock[:5], out); !errors.Is(err, ErrWrongSize) {
 		t.Errorf("with a short mask: got %v", err)
 	}
-	if !reflect.DeepEqual(out, markedOutput(1, 3)) {
+	if !reflect.DeepEqual(out, blankOutput(1, 3)) {
 		t.Errorf("wrote %v", out)
 	}
 }
@@ -77,8 +63,7 @@ func TestForecastsCannotOverwriteTheSales(t *testing.T) {
 	}
 }
 
-func TestAMarkForNoModelYetCostsNoForecast(t *testing.T) {
-	const noModelYet = Model(255)
+func TestNoModelInTheOutputCostsNoForecast(t *testing.T) {
 	sales := []float64{
 		1, 2, 1, 2, 1, 2,
 		0, 0, 0, 0, 0, 3,
@@ -86,14 +71,14 @@ func TestAMarkForNoModelYetCostsNoForecast(t *testing.T) {
 	outOfStock := make([]bool, len(sales))
 	outOfStock[6] = true
 	out := NewOutput(2, 3)
-	out.Models[1] = noModelYet
+	out.Models[1] = NoModel
 	if err := Run(small, sales, outOfStock, out); err != nil {
 		t.Fatal(err)
 	}
 	want := Output{
 		Forecasts:     []float64{1, 2, 1, 0, 0, 0},
 		TypicalErrors: []float64{0, 0},
-		Models:        []Model{LastSeason, noModelYet},
+		Models:        []Model{LastSeason, NoModel},
 		Statuses:      []Status{Written, TooLittleHistory},
 	}
 	if !reflect.DeepEqual(out, want) {

@@ -45,7 +45,7 @@ func TestAModelIsKeptWithinTheAllowance(t *testing.T) {
 		{LastNight{[]Model{Intermittent, 200}, 100}, []string{usualAnswer, usualAnswer}},
 	} {
 		sales, outOfStock := elevens(len(call.want))
-		out, given := markedOutput(len(call.want), 3), slices.Clone(call.lastNight.Models)
+		out, given := blankOutput(len(call.want), 3), slices.Clone(call.lastNight.Models)
 		err := RunKeepingModels(tenWeeks, sales, outOfStock, Events{}, call.lastNight, out, Lifts{})
 		if err != nil || !slices.Equal(answers(out), call.want) {
 			t.Errorf("%v: got %q, with the error %v", call.lastNight, answers(out), err)
@@ -60,7 +60,7 @@ func TestAKeptModelIsLifted(t *testing.T) {
 	sales, outOfStock := elevens(1)
 	events := Events{Kinds: 1, Marks: make([]uint8, 73)}
 	sales[35], events.Marks[35], events.Marks[71] = 32.25, 1, 1
-	out, lifts := markedOutput(1, 3), blankLifts(1, 1)
+	out, lifts := blankOutput(1, 3), blankLifts(1, 1)
 	if err := RunKeepingModels(tenWeeks, sales, outOfStock, events, LastNight{[]Model{LastSeason}, 50}, out, lifts); err != nil {
 		t.Fatal(err)
 	}
@@ -74,7 +74,7 @@ func TestOneListServesBothNights(t *testing.T) {
 	for day := range 29 {
 		outOfStock[2*70+day] = true
 	}
-	out := markedOutput(3, 3)
+	out := blankOutput(3, 3)
 	out.Models = []Model{Season, 200, Level}
 	if err := RunKeepingModels(tenWeeks, sales, outOfStock, Events{}, LastNight{out.Models, 23}, out, Lifts{}); err != nil {
 		t.Fatal(err)
@@ -96,9 +96,9 @@ func TestARefusedLastNightWritesNothing(t *testing.T) {
 		{LastNight{[]Model{Season, Season}, 8}, ErrWrongSize},
 		{LastNight{nil, 8}, ErrWrongSize},
 	} {
-		out := markedOutput(1, 3)
+		out := blankOutput(1, 3)
 		err := RunKeepingModels(tenWeeks, sales, outOfStock, Events{}, call.lastNight, out, Lifts{})
-		if err != call.want || !reflect.DeepEqual(out, markedOutput(1, 3)) {
+		if err != call.want || !reflect.DeepEqual(out, blankOutput(1, 3)) {
 			t.Errorf("%v: got %v, with the error %v", call.lastNight, out, err)
 		}
 	}
@@ -122,7 +122,7 @@ func twoNights(t *testing.T, products int) (lastModels []Model, sales []float64,
 
 // runKeeping uses one list, which starts as a copy of lastModels, for both nights' models.
 func runKeeping(t *testing.T, sales []float64, outOfStock []bool, lastModels []Model, allowance int) Output {
-	out := markedOutput(len(lastModels), nightly.Horizon)
+	out := blankOutput(len(lastModels), nightly.Horizon)
 	copy(out.Models, lastModels)
 	if err := RunKeepingModels(nightly, sales, outOfStock, Events{}, LastNight{out.Models, allowance}, out, Lifts{}); err != nil {
 		t.Error(err)
@@ -163,13 +163,11 @@ func TestAFullSecondNight(t *testing.T) {
 		}
 		kept[model]++
 		ownSales := rowOf(sales, row, nightly.Days)
-		if model != lastModels[row] || typical > least*(100+allowance)/100+1e-12*slices.Max(ownSales) {
+		margin := 1e-12 * slices.Max(ownSales)
+		if model != lastModels[row] || typical > least*(100+allowance)/100+margin {
 			t.Fatalf("product %d: %v has an error of %v, and the winner %v", row, model, typical, least)
 		}
-		baseline := baselineError(ownSales, rowOf(outOfStock, row, nightly.Days))
-		if model == LastSeason && typical != baseline || model != LastSeason && !(typical < baseline) {
-			t.Fatalf("product %d: %v has an error of %v, and last season %v", row, model, typical, baseline)
-		}
+		checkAgainstLastSeason(t, out, row, ownSales, rowOf(outOfStock, row, nightly.Days))
 	}
 
 	t.Logf("kept: %v, changes: %d, without keeping: %d", kept, changes, winnerChanges)
@@ -187,7 +185,7 @@ func TestEveryNumberThatNamesNoModelGetsTheWinner(t *testing.T) {
 	for row := range numbers {
 		numbers[row] = Intermittent + 1 + Model(row)
 	}
-	want := markedOutput(rows, nightly.Horizon)
+	want := blankOutput(rows, nightly.Horizon)
 	copy(want.Models, numbers)
 	if err := Run(nightly, shop.Sales, shop.OutOfStock, want); err != nil {
 		t.Fatal(err)
@@ -205,7 +203,7 @@ func TestCallsAtTheSameTimeCanShareLastNightsModels(t *testing.T) {
 	outs := make([]Output, callers)
 	var group sync.WaitGroup
 	for caller := range outs {
-		outs[caller] = markedOutput(rows, nightly.Horizon)
+		outs[caller] = blankOutput(rows, nightly.Horizon)
 		copy(outs[caller].Models, lastModels)
 		group.Add(1)
 		go func() {

@@ -11,42 +11,6 @@ import (
 	"stock/sample"
 )
 
-var nightly = Settings{Days: 730, Season: 7, Withheld: 28, Horizon: 28}
-
-func run(t *testing.T, settings Settings, sales []float64, outOfStock []bool) Output {
-	out := markedOutput(len(sales)/settings.Days, settings.Horizon)
-	if err := Run(settings, sales, outOfStock, out); err != nil {
-		t.Error(err)
-	}
-	return out
-}
-
-func rowOf[T any](matrix []T, row, width int) []T { return matrix[row*width:][:width] }
-
-// repeated returns what sold on the same weekday, when it was last in stock before the day `end`.
-func repeated(sales []float64, outOfStock []bool, end, day int) float64 {
-	for day >= end || outOfStock[day] {
-		day -= 7
-	}
-	return sales[day]
-}
-
-// baselineError works out from the README's words how repeating last week does on the withheld days.
-func baselineError(sales []float64, outOfStock []bool) float64 {
-	var inStock []int
-	for day, isOut := range outOfStock {
-		if !isOut {
-			inStock = append(inStock, day)
-		}
-	}
-	withheld, squares := inStock[len(inStock)-nightly.Withheld:], 0.0
-	for _, day := range withheld {
-		miss := sales[day] - repeated(sales, outOfStock, withheld[0], day)
-		squares += miss * miss
-	}
-	return math.Sqrt(squares / float64(len(withheld)))
-}
-
 func TestAFullNight(t *testing.T) {
 	const products = 50_000
 	shop := sample.New(products, nightly.Days, nightly.Horizon)
@@ -67,11 +31,8 @@ func TestAFullNight(t *testing.T) {
 			t.Fatalf("product %d: %v, %v", row, out.Statuses[row], forecast)
 		}
 
-		model, baseline := out.Models[row], baselineError(sales, outOfStock)
-		if model == LastSeason && typical != baseline || model != LastSeason && !(typical < baseline) {
-			t.Fatalf("product %d: %v has an error of %v, and last season %v", row, model, typical, baseline)
-		}
-		wins[model]++
+		checkAgainstLastSeason(t, out, row, sales, outOfStock)
+		wins[out.Models[row]]++
 
 		for ahead, wanted := range rowOf(shop.Future, row, nightly.Horizon) {
 			squares += math.Pow(wanted-forecast[ahead], 2)
@@ -80,7 +41,7 @@ func TestAFullNight(t *testing.T) {
 	}
 
 	// Repeating a noisy week doubles the noise's variance, so the best possible ratio is about 0.71.
-	// The owner allows 1% more than 0.745.
+	// The library's ratio on this shop is 0.745, and the owner allows a change to make it 1% worse.
 	ratio := math.Sqrt(squares / baselineSquares)
 	t.Logf("wins: %v, future error against repeating last week: %.3f", wins, ratio)
 	if ratio > 0.752 {
@@ -95,7 +56,7 @@ func TestAFullNightWithPromotions(t *testing.T) {
 	const products = 50_000
 	shop := sample.New(products, nightly.Days, nightly.Horizon)
 	events := Events{Kinds: 1, Marks: shop.Promote(nightly.Days, nightly.Horizon)}
-	out, lifts := markedOutput(products, nightly.Horizon), NewLifts(products, events.Kinds)
+	out, lifts := blankOutput(products, nightly.Horizon), NewLifts(products, events.Kinds)
 	if err := RunWithEvents(nightly, shop.Sales, shop.OutOfStock, events, out, lifts); err != nil {
 		t.Fatal(err)
 	}
@@ -152,14 +113,6 @@ func junkOutput(seed int64, rows, horizon int) Output {
 	return out
 }
 
-func areIdentical(a, b Output) bool {
-	sameBits := func(x, y float64) bool { return math.Float64bits(x) == math.Float64bits(y) }
-	return slices.EqualFunc(a.Forecasts, b.Forecasts, sameBits) &&
-		slices.EqualFunc(a.TypicalErrors, b.TypicalErrors, sameBits) &&
-		slices.Equal(a.Models, b.Models) &&
-		slices.Equal(a.Statuses, b.Statuses)
-}
-
 func TestWhatTheOutputHeldChangesNothing(t *testing.T) {
 	const rows = 300
 	shop := sample.New(rows, nightly.Days, 0)
@@ -187,7 +140,7 @@ func TestWhatTheOutputHeldChangesNothing(t *testing.T) {
 func TestCallsAtTheSameTimeAgreeWithOneCall(t *testing.T) {
 	const callers, rows = 8, 200
 	shop := sample.New(callers*rows, nightly.Days, 0)
-	out := markedOutput(callers*rows, nightly.Horizon)
+	out := blankOutput(callers*rows, nightly.Horizon)
 	var group sync.WaitGroup
 	for part := range callers {
 		group.Add(1)
