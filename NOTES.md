@@ -15,14 +15,11 @@ README.md explains the terms that are used here.
 11. Keeping a model never puts my typical error more than the allowance above the winner's, but for the margin. Nor does it give me an ordinary forecast of nothing for the coming days when the winner would give me something.
 
 ## Other rules
-- The forecast begins on the day after the matrix's last, even if the item is out of stock then. It's of demand, supposing that there's stock.
+- The forecast is of demand, supposing that there's stock, even for an item that's out of stock on the matrix's last day.
 - The seasonal models give the level to a day of the season that was never ordinary. Once it has been ordinary, they go by that day alone until there are more.
-- With a season of one day, the two seasonal models aren't tried.
-- The models are judged on their forecasts after those are held at zero. The rules about the coming days compare such forecasts too.
 - What the withheld days sold is net of their returns.
 - The typical error comes from the same days that chose the winner, so it tends to be a little low: by 5% on the made-up shop.
 - A marked day whose own usual figure is zero or less still counts toward its lift. Only the kind's total has to count as above zero.
-- Only a forecast of exactly zero counts as nothing. A model that gives a tiny amount can be kept.
 - `Days` can be 0, and the other settings have to be at least 1. None can be over 2^56.
 - With 0 kinds, any marks or room for lifts are a wrong size, even if the marks are all 0.
 - An empty list of last night's models is a wrong size, unless there are no rows.
