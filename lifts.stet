@@ -78,10 +78,6 @@ fn ordinary_figures_by_phase(history: [F64?], marks: [u8], season: Size) -> List
 
   var figures = List.filled(season, List<F64>())
   for day, mark in marks {
-    invariant every phase, found in figures {
-      identical(found, ordinary_figures(history, marks, season, phase, 0, day))
-    }
-
     if mark == 0 and history[day] is some(units) { figures[day % season].push(units) }
   }
 

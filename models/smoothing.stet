@@ -84,6 +84,8 @@ pub fn predict(family: Family, history: [F64?], season: Size, horizon: Size) -> 
   spec lane = fitted(family, best, history, season)
   prove every k in 0..lanes { has_lane(fit, k, fitted(family, k, history, season)) }
   prove every other in fit.squared_error { other.is_nan() or fit.squared_error[best] <= other }
+
+  // So this is the lane that `is_forecast` asks for.
   prove is_best_lane(family, best, history, season)
 
   var days = List<F64>(), base = fit.level[best], slope = fit.trend[best]
